@@ -1,0 +1,84 @@
+// The words of the input language: turns one line of text into one drawing command.
+import ./geometry { Point, mm, point }
+
+// Clipping multiplies lengths together, and this range keeps its products within an Int.
+pub const max_coordinate = 100_000 * mm
+
+pub table Unit | micrometers: F64 {
+  mm           | 1000.0
+  cm           | 10000.0
+  inch         | 25400.0
+}
+
+pub type Command = units(Unit) | piece(name: Text) | draw(Drawing) | end
+
+pub type Drawing = move(to: Point) | line(to: Point) | close
+
+pub type SyntaxError =
+  | not_utf8
+  | unknown_command(Text)
+  | expected(usage: Text)
+  | not_a_number(Text)
+  | out_of_range
+
+pub fn SyntaxError.message(self) -> Text {
+  match self {
+    :not_utf8 => "the line isn't UTF-8"
+    :unknown_command(word) => "unknown command `{word}`"
+    :expected(usage) => "expected `{usage}`"
+    :not_a_number(word) => "`{word}` isn't a number"
+    :out_of_range => "a coordinate is more than 100 m from zero"
+  }
+}
+
+// Returns none for a blank line or a comment.
+pub fn parse(line: [u8], unit: Unit) -> Command? {
+  text = line.utf8() else fail SyntaxError.not_utf8
+
+  // A name may have a # in it, as in "Guard #2", so this comes before comments are cut off.
+  all_words = text.words().list()
+  if all_words is ["piece", _, ..] { return :piece(all_words[1..].join(" ")) }
+
+  words = text.cut('#').0.words().list()
+  match words {
+    [] => none
+    ["units", "mm"] => :units(:mm)
+    ["units", "cm"] => :units(:cm)
+    ["units", "in"] => :units(:inch)
+    ["units", ..] => fail SyntaxError.expected("units mm|cm|in")
+    ["piece", ..] => fail SyntaxError.expected("piece NAME")
+    ["end"] => :end
+    ["end", ..] => fail SyntaxError.expected("end")
+    [verb, ..] => :draw(parse_drawing(verb, words[1..], unit))
+  }
+}
+
+fn parse_drawing(verb: Str, arguments: [Str], unit: Unit) -> Drawing {
+  match verb {
+    "move" => {
+      [x, y] = arguments else fail SyntaxError.expected("move X Y")
+      :move(unit.point(x, y))
+    }
+    "line" => {
+      [x, y] = arguments else fail SyntaxError.expected("line X Y")
+      :line(unit.point(x, y))
+    }
+    "close" => if arguments.is_empty() { :close } else { fail SyntaxError.expected("close") }
+    else => fail SyntaxError.unknown_command(verb)
+  }
+}
+
+fn parse_number(word: Str) -> F64 { word.to_float() else fail SyntaxError.not_a_number(word) }
+
+fn Unit.point(self, x: Str, y: Str) -> Point {
+  nearest_point(parse_number(x) * @micrometers, parse_number(y) * @micrometers)
+    else fail SyntaxError.out_of_range
+}
+
+// Returns none if the point is out of range.
+pub fn nearest_point(x: F64, y: F64) -> Point? {
+  point(
+    try x.round().to_int(-max_coordinate, max_coordinate),
+    try y.round().to_int(-max_coordinate, max_coordinate),
+  )
+}

@@ -1,0 +1,30 @@
+test "numbers are read to the nearest micrometer, in the given unit" {
+  expect parse("move 1.5 -2", :mm) == :draw(:move(point(1500, -2000)))
+  expect parse("line 1.5 0.00006", :cm) == :draw(:line(point(15_000, 1)))
+  expect parse("line 0.625 1", :inch) == :draw(:line(point(15_875, 25_400)))
+}
+
+test "comments and blank lines say nothing, but a name keeps its #" {
+  expect parse(each("", " \t", "# piece Cloak"), :mm) is none
+  expect parse("\tclose  # the hem", :mm) == :draw(:close)
+  expect parse("piece  Guard  #2 ", :mm) == :piece("Guard #2")
+}
+
+test "a coordinate may be up to 100 m from zero" {
+  expect parse("move 100000 -100000", :mm) == :draw(:move(point(100_000_000, -100_000_000)))
+  expect parse(
+    each("move 100000.001 0", "move 0 -100000.001", "move 1e300 0"),
+    :mm,
+  ) fails :out_of_range
+}
+
+test "a malformed line says what was expected" {
+  expect parse(each("line 1", "line 1 2 3"), :mm) fails :expected("line X Y")
+  expect parse("piece", :mm) fails :expected("piece NAME")
+  expect parse("units feet", :mm) fails :expected("units mm|cm|in")
+  expect parse("end now", :mm) fails :expected("end")
+  expect parse("close it", :mm) fails :expected("close")
+  expect parse("scale 2", :mm) fails :unknown_command("scale")
+  expect parse("move 0 {each("1,5", "nan", "inf")}", :mm) fails :not_a_number(_)
+  expect parse([0xff], :mm) fails :not_utf8
+}

@@ -1,0 +1,48 @@
+// Plane geometry. Every length is a whole number of micrometers, so that comparisons are exact.
+// x runs to the right and y runs up, in the pattern and on the page alike.
+
+pub const mm = 1000
+
+pub data Point { x: Int, y: Int }
+pub data Segment { from: Point, to: Point }
+
+// A rectangle includes its edges.
+pub data Rect { left: Int, bottom: Int, right: Int, top: Int }
+
+pub fn point(x: Int, y: Int) -> Point { Point { x, y } }
+
+pub fn segment(from: Point, to: Point) -> Segment { Segment { from, to } }
+
+pub fn Segment.bounds(self) -> Rect {
+  Rect {
+    left: min(@from.x, @to.x),
+    bottom: min(@from.y, @to.y),
+    right: max(@from.x, @to.x),
+    top: max(@from.y, @to.y),
+  }
+}
+
+pub fn Rect.width(self) -> Int { @right - @left }
+
+pub fn Rect.height(self) -> Int { @top - @bottom }
+
+pub fn Rect.has(self, at: Point) -> Bool { @left <= at.x <= @right and @bottom <= at.y <= @top }
+
+fn Rect.union(self, other: Rect) -> Rect {
+  Rect {
+    left: min(@left, other.left),
+    bottom: min(@bottom, other.bottom),
+    right: max(@right, other.right),
+    top: max(@top, other.top),
+  }
+}
+
+// Returns the smallest rectangle around the lines.
+pub fn bounds(lines: [Segment]) -> Rect {
+  require lines.size > 0
+  claim every line in lines { result.has(line.from) and result.has(line.to) }
+
+  var around = lines[0].bounds()
+  for line in lines { around = around.union(line.bounds()) }
+  around
+}

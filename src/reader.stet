@@ -1,0 +1,64 @@
+// Follows drawing commands a line at a time, and hands over each piece as soon as it ends.
+import ./commands { Drawing, Unit }
+import ./geometry { Point, segment }
+import ./piece { Piece }
+
+pub table DrawingError | message: Str {
+  outside_piece        | "expected `piece NAME` first"
+  missing_end          | "the piece above has no `end`"
+  missing_move         | "expected `move X Y` first"
+  empty_piece          | "the piece has no outline"
+}
+
+pub type Reader { unit: Unit = :mm, draft: Draft? = none }
+
+// A piece that's still being drawn.
+type Draft { piece: Piece, pen: Pen? = none }
+
+// `start` is where the last `move` put the pen, which `close` goes back to.
+type Pen { start: Point, at: Point }
+
+pub fn Reader.new() -> Reader { Reader {} }
+
+// Returns the piece that this line ends, if it ends one.
+pub fn Reader.feed(edit self, line: [u8]) -> Piece? {
+  match try commands.parse(line, @unit) {
+    :units(unit) => @unit = unit
+    :piece(name) => {
+      @check_ended()
+      @draft = Draft { piece: Piece { name, outline: [] } }
+    }
+    :draw(drawing) => {
+      edit draft = @draft else fail DrawingError.outside_piece
+      draft.draw(drawing)
+    }
+    :end => {
+      draft = @draft.take() else fail DrawingError.outside_piece
+      if draft.piece.outline.is_empty() { fail DrawingError.empty_piece }
+      return draft.piece
+    }
+  }
+
+  none
+}
+
+// Fails in the middle of a piece. At the end of the input, that means that it was cut short.
+pub fn Reader.check_ended(self) {
+  if @draft is not none { fail DrawingError.missing_end }
+}
+
+fn Draft.draw(edit self, drawing: Drawing) {
+  match drawing {
+    :move(to) => @pen = Pen { start: to, at: to }
+    :line(to) => @line_to(to)
+    :close => @line_to(@placed_pen().start)
+  }
+}
+
+fn Draft.placed_pen(self) -> Pen { @pen else fail DrawingError.missing_move }
+
+fn Draft.line_to(edit self, to: Point) {
+  pen = @placed_pen()
+  if to != pen.at { @piece.outline.push(segment(pen.at, to)) }
+  @pen = Pen { ..pen, at: to }
+}

@@ -1,0 +1,32 @@
+import ./geometry { point }
+
+// Reads commands that have semicolons between them.
+fn read_all(text: Str) -> List<Piece> {
+  var reader = Reader.new(), pieces = List<Piece>()
+  for line in text.split(';') {
+    if reader.feed(line) is some(piece) { pieces.push(piece) }
+  }
+
+  reader.check_ended()
+  pieces
+}
+
+test "close goes back to the last move" {
+  (a, b, c) = (point(1000, 1000), point(2000, 1000), point(1000, 3000))
+  pieces = read_all("piece Gore; move 9 9; move 1 1; line 2 1; line 1 3; close; end")
+  expect pieces.map(piece => piece.outline) == [[segment(a, b), segment(b, c), segment(c, a)]]
+}
+
+test "the unit carries over to the next piece, and the pen doesn't" {
+  first = "units cm; piece A; move 0 0; line 1 0; end"
+  expect read_all("{first}; piece B; move 0 0; line 2 0; end")[1].outline[0].to == point(20_000, 0)
+  expect read_all("{first}; piece B; line 2 0; end") fails DrawingError.missing_move
+}
+
+test "commands that are out of order are refused" {
+  expect read_all(each("move 0 0", "end")) fails DrawingError.outside_piece
+  expect read_all("piece A; piece B") fails DrawingError.missing_end
+  expect read_all("piece A; move 0 0; line 1 1") fails DrawingError.missing_end
+  expect read_all("piece A; close") fails DrawingError.missing_move
+  expect read_all("piece A; move 1 1; line 1 1; end") fails DrawingError.empty_piece
+}
