@@ -1,4 +1,5 @@
 // The words of the input language: turns one line of text into one drawing command.
+import ./curves { Sweep }
 import ./geometry { Point, mm, point }
 
 // Clipping multiplies lengths together, and this range keeps its products within an Int.
@@ -12,7 +13,12 @@ pub table Unit | micrometers: F64 {
 
 pub type Command = units(Unit) | piece(name: Text) | draw(Drawing) | end
 
-pub type Drawing = move(to: Point) | line(to: Point) | close
+pub type Drawing =
+  | move(to: Point)
+  | line(to: Point)
+  | curve(control_1: Point, control_2: Point, to: Point)
+  | arc(center: Point, sweep: Sweep)
+  | close
 
 pub type SyntaxError =
   | not_utf8
@@ -20,6 +26,7 @@ pub type SyntaxError =
   | expected(usage: Text)
   | not_a_number(Text)
   | out_of_range
+  | sweep_too_wide
 
 pub fn SyntaxError.message(self) -> Text {
   match self {
@@ -28,6 +35,7 @@ pub fn SyntaxError.message(self) -> Text {
     :expected(usage) => "expected `{usage}`"
     :not_a_number(word) => "`{word}` isn't a number"
     :out_of_range => "a coordinate is more than 100 m from zero"
+    :sweep_too_wide => "an arc can turn at most 360 degrees"
   }
 }
 
@@ -62,6 +70,14 @@ fn parse_drawing(verb: Str, arguments: [Str], unit: Unit) -> Drawing {
     "line" => {
       [x, y] = arguments else fail SyntaxError.expected("line X Y")
       :line(unit.point(x, y))
+    }
+    "curve" => {
+      [x1, y1, x2, y2, x, y] = arguments else fail SyntaxError.expected("curve X1 Y1 X2 Y2 X Y")
+      :curve(unit.point(x1, y1), unit.point(x2, y2), unit.point(x, y))
+    }
+    "arc" => {
+      [x, y, degrees] = arguments else fail SyntaxError.expected("arc X Y DEGREES")
+      :arc(unit.point(x, y), Sweep.of(parse_number(degrees)) else fail SyntaxError.sweep_too_wide)
     }
     "close" => if arguments.is_empty() { :close } else { fail SyntaxError.expected("close") }
     else => fail SyntaxError.unknown_command(verb)

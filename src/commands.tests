@@ -20,6 +20,7 @@ test "a coordinate may be up to 100 m from zero" {
 
 test "a malformed line says what was expected" {
   expect parse(each("line 1", "line 1 2 3"), :mm) fails :expected("line X Y")
+  expect parse("arc 0 0 {each("360.1", "-361")}", :mm) fails :sweep_too_wide
   expect parse("piece", :mm) fails :expected("piece NAME")
   expect parse("units feet", :mm) fails :expected("units mm|cm|in")
   expect parse("end now", :mm) fails :expected("end")

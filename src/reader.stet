@@ -1,5 +1,7 @@
 // Follows drawing commands a line at a time, and hands over each piece as soon as it ends.
+import vectors { Vec2 }
 import ./commands { Drawing, Unit }
+import ./curves
 import ./geometry { Point, segment }
 import ./piece { Piece }
 
@@ -8,6 +10,7 @@ pub table DrawingError | message: Str {
   missing_end          | "the piece above has no `end`"
   missing_move         | "expected `move X Y` first"
   empty_piece          | "the piece has no outline"
+  out_of_range         | "the curve goes more than 100 m from zero"
 }
 
 pub type Reader { unit: Unit = :mm, draft: Draft? = none }
@@ -51,6 +54,9 @@ fn Draft.draw(edit self, drawing: Drawing) {
   match drawing {
     :move(to) => @pen = Pen { start: to, at: to }
     :line(to) => @line_to(to)
+    :curve(control_1, control_2, to) =>
+      @follow(curves.bezier(@placed_pen().at, control_1, control_2, to))
+    :arc(center, sweep) => @follow(curves.arc(@placed_pen().at, center, sweep))
     :close => @line_to(@placed_pen().start)
   }
 }
@@ -61,4 +67,10 @@ fn Draft.line_to(edit self, to: Point) {
   pen = @placed_pen()
   if to != pen.at { @piece.outline.push(segment(pen.at, to)) }
   @pen = Pen { ..pen, at: to }
+}
+
+fn Draft.follow(edit self, curve: [Vec2<F64>]) {
+  for at in curve {
+    @line_to(commands.nearest_point(at.x, at.y) else fail DrawingError.out_of_range)
+  }
 }

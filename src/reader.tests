@@ -30,3 +30,16 @@ test "commands that are out of order are refused" {
   expect read_all("piece A; close") fails DrawingError.missing_move
   expect read_all("piece A; move 1 1; line 1 1; end") fails DrawingError.empty_piece
 }
+
+fn last_point(drawing: Str) -> Point? { read_all("piece A; {drawing}; end")[0].outline.last()?.to }
+
+test "a curve ends on its last point, and a positive arc runs counterclockwise" {
+  expect last_point("move 0 0; curve 0 50 80 90 100.001 7") == point(100_001, 7000)
+  expect last_point("move 110 10; arc 10 10 90") == point(10_000, 110_000)
+  expect last_point("move 110 10; arc 10 10 -90") == point(10_000, -90_000)
+  expect last_point("move 110 10; arc 10 10 360") == point(110_000, 10_000)
+}
+
+test "an arc can't swing out of range" {
+  expect last_point("move 0 0; arc 60000 0 180") fails DrawingError.out_of_range
+}

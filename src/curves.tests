@@ -1,0 +1,36 @@
+import ./geometry { mm, point }
+
+data Spot { x: i8, y: i8 }
+
+fn Spot.point(self) -> Point { point(Int(@x) * 10 * mm, Int(@y) * 10 * mm) }
+
+// De Casteljau's construction, which shares no formula with `bezier`.
+fn on_curve(controls: [Vec2<F64>], t: F64) -> Vec2<F64> {
+  if controls is [only] { return only }
+  on_curve(List.filled_by(controls.size - 1, i => controls[i].mix(controls[i + 1], t)), t)
+}
+
+test "a Bézier curve's lines stay within 0.02 mm of it" (a: Spot, b: Spot, c: Spot, d: Spot) {
+  controls = [a, b, c, d].map(spot => vector(spot.point()))
+  points = bezier(a.point(), b.point(), c.point(), d.point())
+  var from = controls[0]
+  for i, to in points {
+    expect (from.mix(to, 0.5) - on_curve(controls, (F64(i) + 0.5) / F64(points.size))).length()
+      <= 20.0
+    from = to
+  }
+
+  expect from == controls[3]
+}
+
+test "an arc's lines stay within 0.02 mm of its circle" (start: Spot, center: Spot, sweep: Sweep) {
+  var from = vector(start.point())
+  radius = (from - vector(center.point())).length()
+  for to in arc(start.point(), center.point(), sweep) {
+    for at in [to, from.mix(to, 0.5)] {
+      expect ((at - vector(center.point())).length() - radius).abs() <= 20.0
+    }
+
+    from = to
+  }
+}
