@@ -19,6 +19,7 @@ pub type Drawing =
   | curve(control_1: Point, control_2: Point, to: Point)
   | arc(center: Point, sweep: Sweep)
   | close
+  | grain(tail: Point, tip: Point)
 
 pub type SyntaxError =
   | not_utf8
@@ -80,6 +81,10 @@ fn parse_drawing(verb: Str, arguments: [Str], unit: Unit) -> Drawing {
       :arc(unit.point(x, y), Sweep.of(parse_number(degrees)) else fail SyntaxError.sweep_too_wide)
     }
     "close" => if arguments.is_empty() { :close } else { fail SyntaxError.expected("close") }
+    "grain" => {
+      [x1, y1, x2, y2] = arguments else fail SyntaxError.expected("grain X1 Y1 X2 Y2")
+      :grain(unit.point(x1, y1), unit.point(x2, y2))
+    }
     else => fail SyntaxError.unknown_command(verb)
   }
 }

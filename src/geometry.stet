@@ -13,6 +13,12 @@ pub fn point(x: Int, y: Int) -> Point { Point { x, y } }
 
 pub fn segment(from: Point, to: Point) -> Segment { Segment { from, to } }
 
+// Rounds down.
+pub fn Segment.length(self) -> Int {
+  (dx, dy) = (@to.x - @from.x, @to.y - @from.y)
+  (dx * dx + dy * dy).isqrt()
+}
+
 pub fn Segment.bounds(self) -> Rect {
   Rect {
     left: min(@from.x, @to.x),
@@ -45,4 +51,12 @@ pub fn bounds(lines: [Segment]) -> Rect {
   var around = lines[0].bounds()
   for line in lines { around = around.union(line.bounds()) }
   around
+}
+
+// Divides, and rounds to the nearest whole number.
+pub fn divide_rounded(dividend: Int, divisor: Int) -> Int {
+  require divisor > 0
+  claim 2 * (result * divisor - dividend).abs() <= divisor
+
+  (2 * dividend + divisor).floor_div(2 * divisor)
 }

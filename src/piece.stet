@@ -1,4 +1,51 @@
 // A pattern piece, as straight lines at full size.
-import ./geometry { Segment }
+import ./geometry { Segment, divide_rounded, mm, point, segment }
+import ./turn { Turn }
 
-pub data Piece { name: Text, outline: List<Segment> }
+pub data Piece { name: Text, outline: List<Segment>, grain: Segment? = none }
+
+// How far an arrowhead reaches back from its tip. It reaches a third as far to each side.
+const arrowhead_length = 12 * mm
+
+pub fn Piece.turned(self, turn: Turn) -> Piece {
+  // The outline and the grain arrow get the same turn.
+  claim result.outline.size == @outline.size
+  claim every i, line in @outline {
+    result.outline[i].from == turn.point(line.from) and result.outline[i].to == turn.point(line.to)
+  }
+
+  claim (result.grain is none) == (@grain is none)
+  claim if @grain is some(drawn) and result.grain is some(turned) {
+    turned.from == turn.point(drawn.from) and turned.to == turn.point(drawn.to)
+  }
+
+  Piece {
+    name: @name,
+    outline: @outline.map(line => turn.segment(line)),
+    grain: @grain.map(line => turn.segment(line)),
+  }
+}
+
+// Returns the grain arrow's shaft and the two sides of its head, or nothing if there's no grain.
+pub fn Piece.arrow(self) -> List<Segment> {
+  shaft = @grain else return []
+  [shaft, barb(shaft, 1), barb(shaft, -1)]
+}
+
+// `side` is 1 for the left of the arrow, and -1 for its right.
+fn barb(shaft: Segment, side: Int) -> Segment {
+  (dx, dy) = (shaft.to.x - shaft.from.x, shaft.to.y - shaft.from.y)
+  length = shaft.length()
+  reach = min(arrowhead_length, length / 2)
+  back_x = divide_rounded((3 * dx + side * dy) * reach, 3 * length)
+  back_y = divide_rounded((3 * dy - side * dx) * reach, 3 * length)
+  segment(shaft.to, point(shaft.to.x - back_x, shaft.to.y - back_y))
+}
+
+// Returns every line that has to be printed.
+pub fn Piece.ink(self) -> List<Segment> {
+  claim every line in @outline { result.has(line) }
+  claim if @grain is some(shaft) { result.has(shaft) }
+
+  @outline + @arrow()
+}

@@ -2,7 +2,7 @@
 import vectors { Vec2 }
 import ./commands { Drawing, Unit }
 import ./curves
-import ./geometry { Point, segment }
+import ./geometry { Point, Segment, mm, segment }
 import ./piece { Piece }
 
 pub table DrawingError | message: Str {
@@ -11,6 +11,8 @@ pub table DrawingError | message: Str {
   missing_move         | "expected `move X Y` first"
   empty_piece          | "the piece has no outline"
   out_of_range         | "the curve goes more than 100 m from zero"
+  second_grain         | "the piece already has a grain arrow"
+  short_grain          | "a grain arrow under 1 mm long shows no direction"
 }
 
 pub type Reader { unit: Unit = :mm, draft: Draft? = none }
@@ -58,6 +60,7 @@ fn Draft.draw(edit self, drawing: Drawing) {
       @follow(curves.bezier(@placed_pen().at, control_1, control_2, to))
     :arc(center, sweep) => @follow(curves.arc(@placed_pen().at, center, sweep))
     :close => @line_to(@placed_pen().start)
+    :grain(tail, tip) => @set_grain(segment(tail, tip))
   }
 }
 
@@ -73,4 +76,10 @@ fn Draft.follow(edit self, curve: [Vec2<F64>]) {
   for at in curve {
     @line_to(commands.nearest_point(at.x, at.y) else fail DrawingError.out_of_range)
   }
+}
+
+fn Draft.set_grain(edit self, arrow: Segment) {
+  if @piece.grain is not none { fail DrawingError.second_grain }
+  if arrow.length() < mm { fail DrawingError.short_grain }
+  @piece.grain = arrow
 }

@@ -43,3 +43,12 @@ test "a curve ends on its last point, and a positive arc runs counterclockwise" 
 test "an arc can't swing out of range" {
   expect last_point("move 0 0; arc 60000 0 180") fails DrawingError.out_of_range
 }
+
+test "a piece has at most one grain arrow, which isn't part of its outline" {
+  piece = read_all("piece A; move 0 0; grain 1 2 1 3; line 5 0; end")[0]
+  expect piece.grain == segment(point(1000, 2000), point(1000, 3000))
+  expect piece.outline == [segment(point(0, 0), point(5000, 0))]
+  expect read_all("piece A; grain 0 0 0 9; grain 0 0 9 0") fails DrawingError.second_grain
+  expect read_all("piece A; grain 4 4 4 {each("4", "4.999")}") fails DrawingError.short_grain
+  expect read_all("piece A; grain 0 0 0 9; end") fails DrawingError.empty_piece
+}
