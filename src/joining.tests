@@ -1,0 +1,58 @@
+// Takes rows in which # is an inked sheet, and puts an o where a blank one is kept.
+fn connected(rows: [Str]) -> List<Text> {
+  var inked = Set<Cell>()
+  for row, text in rows {
+    for column, byte in text.bytes {
+      if byte == '#' { inked.add(Cell { column, row }) }
+    }
+  }
+
+  sheets = connect(inked).cells
+  List.filled_by(
+    rows.size,
+    row => List
+      .filled_by(rows[row].size, column => {
+        cell = Cell { column, row }
+        if not sheets.has(cell) { "." } else if inked.has(cell) { "#" } else { "o" }
+      })
+      .join(""),
+  )
+}
+
+test "the blank middle of an outline is skipped" {
+  expect connected(["####", "#..#", "####"]) == ["####", "#..#", "####"]
+}
+
+test "sheets that only meet at a corner need a blank one" {
+  expect connected(["#.", ".#"]) == ["#o", ".#"]
+}
+
+test "an island is joined to the nearest part of the outline" {
+  expect connected(["#######", "#......", "#......", "#....#.", "#......", "#######"])
+    == ["#######", "#......", "#......", "#....#.", "#....o.", "#######"]
+}
+
+type Near = Int where 0 <= it < 7
+
+// Spreads from one sheet until nothing changes.
+fn holds_together(sheets: [Cell]) -> Bool {
+  var reached = copy sheets.first_items(1)
+  for _ in sheets {
+    reached =
+      sheets.filter(a => reached.any(b => (a.column - b.column).abs() + (a.row - b.row).abs() <= 1))
+  }
+
+  reached.size == sheets.size
+}
+
+test "the sheets hold together, and wouldn't without any one of the blanks" (
+  spots: List<(Near, Near)>,
+) {
+  inked = Set.of(spots.map(((column, row)) => Cell { column, row }))
+  sheets = connect(inked).cells.keys()
+  expect holds_together(sheets)
+  for blank in sheets.filter(cell => not inked.has(cell)) {
+    expect not holds_together(sheets.filter(cell => cell != blank))
+    expect 0 <= blank.column < 7 and 0 <= blank.row < 7
+  }
+}
