@@ -10,11 +10,9 @@ pub data Axis { start: Int, length: Int, overlap: Int, count: Int }
 
 pub data Grid { columns: Axis, rows: Axis }
 
-// How many evenly spaced offsets a grid can have along each axis.
-pub const offset_count = 4
-
-// At 0, the piece is centered on the fewest windows that span it.
-pub type Offset = Int where 0 <= it < offset_count
+// Where the piece lies along one axis: centered on the fewest windows that span it, moved on from
+// there by part of a sheet, or pushed against either end.
+pub type Offset = centered | quarter | half | three_quarters | at_start | at_end
 
 fn Axis.step(self) -> Int { @length - @overlap }
 
@@ -41,7 +39,16 @@ fn Axis.covering(low: Int, high: Int, length: Int, overlap: Int, offset: Offset)
 
   step = length - overlap
   slack = windows_to_span(high - low, length, overlap) * step + overlap - (high - low)
-  start = low - (slack / 2 + step * offset / offset_count).floor_mod(step)
+  shift = match offset {
+    :centered => slack / 2
+    :quarter => slack / 2 + step / 4
+    :half => slack / 2 + step / 2
+    :three_quarters => slack / 2 + step * 3 / 4
+    :at_start => 0
+    :at_end => slack
+  }
+
+  start = low - shift.floor_mod(step)
   Axis { start, length, overlap, count: windows_to_span(high - start, length, overlap) }
 }
 

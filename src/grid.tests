@@ -3,7 +3,12 @@ import ./geometry { mm, point, segment }
 const window = Window { width: 100 * mm, height: 60 * mm, overlap: 10 * mm }
 
 fn centered_on(width: Int, height: Int) -> Grid {
-  Grid.covering(Rect { left: 0, bottom: 0, right: width, top: height }, window, 0, 0)
+  Grid.covering(
+    Rect { left: 0, bottom: 0, right: width, top: height },
+    window,
+    :centered,
+    :centered,
+  )
 }
 
 test "a grid has no more sheets than it takes to span the piece" {

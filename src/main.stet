@@ -6,21 +6,31 @@ import io
 import system
 import ./commands { SyntaxError }
 import ./geometry { mm }
+import ./paper { Paper, Window }
 import ./piece { Piece }
 import ./reader { DrawingError, Reader }
+import ./tiling
 
 // Splits full-size pattern pieces into printer pages.
 data Options {
-  file: cli.FileOrDash?,  // the drawing commands, or standard input if it's left out
+  file: cli.FileOrDash?,   // the drawing commands, or standard input if it's left out
+  paper: Paper = :letter,  // the paper in the printer
+  margin: Margin = 6,      // the edge that the printer can't reach, in millimeters
+  overlap: Overlap = 10,   // how far neighboring sheets overlap, in millimeters
 }
 
-Options is cli.Cli { file as "FILE" }
+// No paper is a meter wide. `Paper.window` says what fits on the chosen one.
+type Margin = Int where 0 <= it <= 1000
+type Overlap = Int where 1 <= it <= 1000
+
+Options is cli.Cli {
+  file as "FILE", paper as "--paper", margin as "--margin MM", overlap as "--overlap MM"
+}
 
 type Failure = bad_pattern(line_number: Int, message: Text) | unreadable(Text)
 
-fn print_piece(piece: Piece) {
-  bounds = geometry.bounds(piece.outline)
-  io.print_error("{piece.name}: {bounds.width() / mm} x {bounds.height() / mm} mm")
+fn print_piece(piece: Piece, window: Window) {
+  io.print_error("{piece.name}: {tiling.fewest_sheets(piece, window).summary()}")
 }
 
 // Calls `handle` with each piece, before it reads the line after that piece's `end`.
@@ -56,6 +66,10 @@ fn report(failure: Failure) -> u8 {
 
 fn main() -> u8 {
   options = cli.read<Options>("tile") catch e { return cli.report(e) }
-  each_piece(options.file, piece => print_piece(piece)) catch e { return report(e) }
+  window = options.paper.window(options.margin * mm, options.overlap * mm) else return cli.report(
+    cli.invalid("tile", "--margin and --overlap leave too little of the paper")
+  )
+
+  each_piece(options.file, piece => print_piece(piece, window)) catch e { return report(e) }
   0
 }

@@ -1,0 +1,28 @@
+// Pieces and a window that several modules' tests use. Their sizes are given in millimeters.
+import ./geometry { Point, Segment, mm, point, segment }
+import ./paper { Window }
+import ./piece { Piece }
+
+pub const a4_window = Window { width: 190 * mm, height: 277 * mm, overlap: 10 * mm }
+
+pub fn polygon(corners: [(Int, Int)]) -> Piece {
+  points = corners.map(((x, y)) => point(x * mm, y * mm))
+  outline = List.filled_by(points.size, i => segment(points[i], points[(i + 1) % points.size]))
+  Piece { name: "Sample", outline }
+}
+
+pub fn rectangle(width: Int, height: Int) -> Piece {
+  polygon([(0, 0), (width, 0), (width, height), (0, height)])
+}
+
+// A generated place, on a table that's about 1.8 m square.
+pub data Spot { x: i8, y: i8 }
+
+pub fn Spot.point(self) -> Point { point(Int(@x) * 7 * mm, Int(@y) * 7 * mm) }
+
+// Lines that needn't meet, so that they often make islands.
+pub type Scribble = List<(Spot, Spot)> where 1 <= it.size <= 6
+
+pub fn scribbled(scribble: Scribble) -> Piece {
+  Piece { name: "Sample", outline: scribble.map(((a, b)) => segment(a.point(), b.point())) }
+}

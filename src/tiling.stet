@@ -1,0 +1,96 @@
+// Chooses how a piece is laid on its sheets.
+import ./cell { Cell }
+import ./clip { Fraction }
+import ./geometry { Segment }
+import ./grid { Grid, Offset }
+import ./joining { Island }
+import ./paper { Window }
+import ./piece { Piece }
+import ./turn { Turn }
+
+pub data Placement { turn: Turn = :upright, across: Offset = :centered, up: Offset = :centered }
+
+pub type Tiling {
+  pub readonly turn: Turn,
+  pub readonly piece: Piece,  // This has been turned.
+  pub readonly grid: Grid,
+  pub readonly inked: Set<Cell>,
+  pub readonly sheets: Island,  // These are printed.
+}
+  // Only blank sheets are skipped, and nothing falls outside the grid.
+  claim every line in @piece.outline { prints_all_of(line, @grid, @sheets) }
+  claim if @piece.grain is some(shaft) { prints_all_of(shaft, @grid, @sheets) }
+
+spec fn prints_all_of(line: Segment, grid: Grid, sheets: Island) -> Bool {
+  every at: Fraction {
+    if 0 <= at.over <= at.under {
+      any cell: Cell { sheets.cells.has(cell) and grid.shows(cell, line, at) }
+    }
+  }
+}
+
+pub fn Tiling.new(piece: Piece, window: Window, placement: Placement) -> Tiling {
+  claim result.turn == placement.turn and result.piece == piece.turned(placement.turn)
+
+  Placement { turn, across, up } = placement
+  turned = piece.turned(turn)
+  ink = turned.ink()
+  grid = Grid.covering(geometry.bounds(ink), window, across, up)
+  inked = grid.inked(ink)
+  sheets = joining.connect(inked)
+  prove every line in ink { prints_all_of(line, grid, sheets) } by {
+    loses_nothing(line, grid, sheets)
+  }
+
+  Tiling { turn, piece: turned, grid, inked, sheets }
+}
+
+proof fn loses_nothing(line: Segment, over: Grid, sheets: Island) {
+  require over.spans(line.from), over.spans(line.to)
+  require every cell: Cell {
+    if over.is_on(line, cell) { sheets.cells.has(cell) }
+  }
+
+  claim prints_all_of(line, over, sheets)
+
+  prove every at: Fraction {
+    if 0 <= at.over <= at.under {
+      any cell: Cell { over.shows(cell, line, at) }
+    }
+  } by {
+    grid.leaves_no_gap(over, line, at)
+  }
+}
+
+pub fn Tiling.sheet_count(self) -> Int { @sheets.cells.size }
+
+// Tries every turn and offset. The first wins a tie, so a piece stays upright and centered unless
+// something else saves paper.
+pub fn fewest_sheets(piece: Piece, window: Window) -> Tiling {
+  claim result.piece == piece.turned(result.turn)
+  claim every other: Placement {
+    result.sheet_count() <= Tiling.new(piece, window, other).sheet_count()
+  }
+
+  best = all_placements().min_by(placement => Tiling.new(piece, window, placement).sheet_count())
+  Tiling.new(piece, window, best else panic("there's always a placement"))
+}
+
+fn all_placements() -> List<Placement> {
+  claim every placement: Placement { result.has(placement) }
+
+  Turn.all.flat_map(turn => {
+    Offset.all.flat_map(across => Offset.all.map(up => Placement { turn, across, up }))
+  })
+}
+
+// Returns a line such as "31 sheets (2 blank), 11 skipped, turned 90 degrees".
+pub fn Tiling.summary(self) -> Text {
+  blank = @sheet_count() - @inked.size
+  skipped = @grid.columns.count * @grid.rows.count - @sheet_count()
+  var summary = @sheet_count().with_noun("sheet", "sheets")
+  if blank > 0 { summary += " ({blank} blank)" }
+  if skipped > 0 { summary += ", {skipped} skipped" }
+  if @turn != :upright { summary += ", turned {@turn.degrees} degrees" }
+  summary
+}
