@@ -22,7 +22,7 @@ pub fn Axis.high(self, index: Int) -> Int { @low(index) + @length }
 
 fn Axis.end(self) -> Int { @high(@count - 1) }
 
-spec fn Axis.exact_low(self, index: Int) -> Int { @start + index * (@length - @overlap) }
+pub spec fn Axis.exact_low(self, index: Int) -> Int { @start + index * (@length - @overlap) }
 
 spec fn Axis.spans(self, position: Int) -> Bool {
   @start <= position <= @exact_low(@count - 1) + @length
