@@ -11,6 +11,8 @@ pub data Rect { left: Int, bottom: Int, right: Int, top: Int }
 
 pub fn point(x: Int, y: Int) -> Point { Point { x, y } }
 
+pub fn Point.moved(self, dx: Int, dy: Int) -> Point { point(@x + dx, @y + dy) }
+
 pub fn segment(from: Point, to: Point) -> Segment { Segment { from, to } }
 
 // Rounds down.

@@ -1,0 +1,39 @@
+import ./geometry { point }
+import ./shapes { Label }
+
+fn number_after(text: Str, key: Str) -> Int {
+  text.cut_text(key).1?.words().first()?.to_int() else panic("expected a number")
+}
+
+test "a document with no pages is no file" {
+  var document = Document.new(:a4)
+  expect document.finish() == ""
+}
+
+test "the index and the lengths are right, whatever the pages say" (
+  first: Text,
+  others: List<Text>,
+) {
+  var document = Document.new(:letter), file = ""
+  for text in [first] + others {
+    file += document.add_page([:label(Label { text, at: point(0, 0), size: 1 })])
+  }
+
+  file += document.finish()
+  expect file.starts_with("%PDF-1.7\n") and file.ends_with("\n%%EOF\n") and file.is_ascii()
+  expect file.contains("/Count {others.size + 1}\n/MediaBox [0 0 612.000 792.000]")
+
+  index = file[number_after(file, "\nstartxref\n")..].lines()
+  objects = 3 + 2 * (others.size + 1)
+  expect index[0] == "xref" and index[1] == "0 {objects + 1}" and index[objects + 3] == "trailer"
+  for number in 1..=objects {
+    entry = index[number + 2]
+    expect entry.size == 19
+    expect entry[..10].to_int() is some(at) and file[at..].starts_with("{number} 0 obj\n")
+  }
+
+  for object in file.split_text("\nendobj\n") {
+    (head, some(stream)) = object.cut_text("\nstream\n") else continue
+    expect stream[number_after(head, "/Length")..] == "\nendstream"
+  }
+}

@@ -1,0 +1,39 @@
+// What can be drawn on a page. Positions are measured from the paper's bottom left corner.
+import ./geometry { Point, Rect, Segment }
+
+// A percentage, where 0 is black and 100 is white.
+pub type Gray = Int where 0 <= it <= 100
+
+pub table Pen | width: Int | gray: Gray | is_dashed: Bool {
+  outline     | 600        | 0          | false
+  grain       | 300        | 0          | false
+  mark        | 200        | 0          | false
+  frame       | 200        | 50         | false
+  guide       | 200        | 60         | true
+}
+
+pub type Shape =
+  | lines(Pen, List<Segment>)
+  | circle(Pen, center: Point, radius: Int)
+  | shade(Gray, Rect)
+  | label(Label)
+
+pub type Align = start | middle | end
+
+// `at` is on the text's baseline.
+pub data Label {
+  text: Text,
+  at: Point,
+  size: Int,
+  align: Align = :start,
+  gray: Gray = 0,
+  runs_upward: Bool = false,
+}
+
+// Labels are set in Courier, whose letters are all 3/5 as wide as their size.
+pub fn Label.width(self) -> Int { @text.char_count() * @size * 3 / 5 }
+
+// Returns the label, in smaller letters if it needs them to fit.
+pub fn Label.fitted(self, room: Int) -> Label {
+  if @width() <= room { self } else { Label { ..self, size: @size * room / @width() } }
+}
