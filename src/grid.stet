@@ -82,6 +82,19 @@ pub fn Grid.has(self, cell: Cell) -> Bool {
   0 <= cell.column < @columns.count and 0 <= cell.row < @rows.count
 }
 
+// Rows are lettered from the top, and columns are numbered from the left, so A1 is the top left.
+pub fn Grid.sheet_name(self, cell: Cell) -> Text {
+  require @has(cell)
+
+  "{letters(@rows.count - 1 - cell.row)}{cell.column + 1}"
+}
+
+// A to Z, then AA, AB and so on.
+fn letters(index: Size) -> Text {
+  last = Char('A' + u8(index % 26))
+  if index < 26 { "{last}" } else { "{letters(index / 26 - 1)}{last}" }
+}
+
 // Returns the part of the pattern that a sheet shows.
 pub fn Grid.window(self, cell: Cell) -> Rect {
   Rect {

@@ -32,3 +32,10 @@ test "a line in an overlap is on both sheets" {
   in_overlap = segment(point(92 * mm, 0), point(93 * mm, 0))
   expect centered_on(190 * mm, 0).inked([in_overlap]).size == 2
 }
+
+test "sheets are named from the top left" {
+  grid = centered_on(280 * mm, 160 * mm)
+  expect grid.sheet_name(Cell { column: 0, row: 2 }) == "A1"
+  expect grid.sheet_name(Cell { column: 1, row: 0 }) == "C2"
+  expect [25, 26, 27, 701, 702].map(index => letters(index)) == ["Z", "AA", "AB", "ZZ", "AAA"]
+}

@@ -1,17 +1,20 @@
 // tile [FILE]
 //
-// Reads pattern pieces, and reports each one as soon as it ends. Only this module uses ports.
+// Reads pattern pieces, and writes each one's pages to a PDF on standard output as soon as the
+// piece ends. Only this module uses ports.
 import cli
 import io
 import system
 import ./commands { SyntaxError }
 import ./geometry { mm }
 import ./paper { Paper, Window }
+import ./pdf { Document }
 import ./piece { Piece }
 import ./reader { DrawingError, Reader }
+import ./sheet_page
 import ./tiling
 
-// Splits full-size pattern pieces into printer pages.
+// Splits full-size pattern pieces into printer pages, and writes a PDF to standard output.
 data Options {
   file: cli.FileOrDash?,   // the drawing commands, or standard input if it's left out
   paper: Paper = :letter,  // the paper in the printer
@@ -27,10 +30,31 @@ Options is cli.Cli {
   file as "FILE", paper as "--paper", margin as "--margin MM", overlap as "--overlap MM"
 }
 
-type Failure = bad_pattern(line_number: Int, message: Text) | unreadable(Text)
+type Failure =
+  | bad_pattern(line_number: Int, message: Text)
+  | no_pieces
+  | unreadable(Text)
+  | unwritable(Text)
 
-fn print_piece(piece: Piece, window: Window) {
-  io.print_error("{piece.name}: {tiling.fewest_sheets(piece, window).summary()}")
+// The PDF that's on its way to standard output.
+type Printer { paper: Paper, window: Window, document: Document, piece_count: Int = 0 }
+
+fn Printer.print(edit self, piece: Piece) {
+  @piece_count += 1
+  title = "{@piece_count}. {piece.name}"
+  best = tiling.fewest_sheets(piece, @window)
+  for cell in best.in_reading_order() {
+    write(@document.add_page(sheet_page.draw(best, cell, title, @paper)))
+  }
+
+  io.print_error("{title}: {best.summary()}")
+}
+
+fn Printer.finish(edit self) { write(@document.finish()) }
+
+// This isn't buffered, so a page has left the program by the time it returns.
+fn write(text: Str) {
+  io.write_stdout(text) catch e { fail Failure.unwritable("{e}") }
 }
 
 // Calls `handle` with each piece, before it reads the line after that piece's `end`.
@@ -54,11 +78,25 @@ fn each_piece(file: cli.FileOrDash?, handle: fn(Piece) fails Failure) {
   }
 }
 
+fn run(options: Options, window: Window) {
+  var printer = Printer { paper: options.paper, window, document: Document.new(options.paper) }
+  each_piece(options.file, piece => printer.print(piece)) catch failure {
+    // The pieces before a mistake are whole, so they still make a PDF that can be printed.
+    if failure is not :unwritable(_) { printer.finish() }
+    fail failure
+  }
+
+  if printer.piece_count == 0 { fail Failure.no_pieces }
+  printer.finish()
+}
+
 // Prints the failure, and returns its exit code.
 fn report(failure: Failure) -> u8 {
   (exit_code, message) = match failure {
     :bad_pattern(line_number, problem) => (u8(1), "line {line_number}: {problem}")
+    :no_pieces => (u8(1), "the input has no pieces")
     :unreadable(reason) => (u8(2), reason)
+    :unwritable(reason) => (u8(3), "the output is incomplete: {reason}")
   }
 
   io.report(exit_code, "tile: {system.unquoted_line(message)}")
@@ -70,6 +108,6 @@ fn main() -> u8 {
     cli.invalid("tile", "--margin and --overlap leave too little of the paper")
   )
 
-  each_piece(options.file, piece => print_piece(piece, window)) catch e { return report(e) }
+  run(options, window) catch failure { return report(failure) }
   0
 }

@@ -1,7 +1,9 @@
 // These tests run the real main on a simulated machine.
-import server/scenarios { CommandResult, run_command }
+import server/scenarios { CommandResult, becomes_true, run_command, start_command }
 
 const cuff = "piece Cuff\nmove 0 0\nline 100 0\nline 100 50\nline 0 50\nclose\nend\n"
+
+fn page_count(file: Str) -> Int { file.count("/Type /Page ") }
 
 fn with_tool(scene: fn()) {
   scenarios.run(main, autostart: false, files: [("cuff.txt", cuff)], scene)
@@ -10,7 +12,8 @@ fn with_tool(scene: fn()) {
 test "a file and standard input give the same result" with scenarios {
   with_tool(() => {
     from_file = run_command("cuff.txt")
-    expect from_file == CommandResult { stderr: "Cuff: 1 sheet\n" }
+    expect from_file.exit_code == 0 and from_file.stderr == "1. Cuff: 1 sheet\n"
+    expect page_count(from_file.stdout) == 1
     expect run_command("", input: cuff) == from_file
     expect run_command("-", input: cuff) == from_file
   })
@@ -41,7 +44,7 @@ test "the paper, the margin and the overlap decide how much fits" with scenarios
       ("--margin 7", "3 sheets"),
       ("--overlap 12", "3 sheets"),
     ] {
-      expect run_command(options, input: panel).stderr == "Panel: {summary}\n"
+      expect run_command(options, input: panel).stderr == "1. Panel: {summary}\n"
     }
   })
 }
@@ -52,5 +55,41 @@ test "options that leave no room are refused" with scenarios {
       refused = run_command("cuff.txt {options}")
       expect refused.exit_code == 2 and refused.stdout == ""
     }
+  })
+}
+
+test "a piece's pages come out before the next piece has been sent" with scenarios {
+  with_tool(() => {
+    per_piece = page_count(run_command("cuff.txt").stdout)
+    process = start_command("")
+    for sent in 1..=3 {
+      process.type_text(cuff)
+      expect becomes_true(1s, () => page_count(process.stdout()) == sent * per_piece)
+    }
+
+    process.close_input()
+    expect process.wait_for_exit(1s) == 0 and process.stdout().ends_with("%%EOF\n")
+  })
+}
+
+test "after a mistake, the earlier pieces still make a whole PDF" with scenarios {
+  with_tool(() => {
+    failed = run_command("", input: "{cuff}piece Collar\nmove 0 0\nline 9 9\n{each("", "oops")}")
+    expect failed.exit_code == 1 and failed.stdout == run_command("cuff.txt").stdout
+  })
+}
+
+test "input with no pieces is refused" with scenarios {
+  with_tool(() => {
+    expect run_command("", input: each("", "# nothing yet\n"))
+      == CommandResult { exit_code: 1, stderr: "tile: the input has no pieces\n" }
+  })
+}
+
+test "output that can't be written exits with 3" with scenarios {
+  with_tool(() => {
+    process = start_command("cuff.txt")
+    process.close_output()
+    expect process.wait_for_exit(1m) == 3
   })
 }

@@ -64,6 +64,13 @@ proof fn loses_nothing(line: Segment, over: Grid, sheets: Island) {
 
 pub fn Tiling.sheet_count(self) -> Int { @sheets.cells.size }
 
+// Returns the printed sheets, a row at a time from the top.
+pub fn Tiling.in_reading_order(self) -> List<Cell> {
+  claim is_permutation(result, @sheets.cells.keys())
+
+  @sheets.cells.keys().sorted_by(cell => (-cell.row, cell.column))
+}
+
 // Tries every turn and offset. The first wins a tie, so a piece stays upright and centered unless
 // something else saves paper.
 pub fn fewest_sheets(piece: Piece, window: Window) -> Tiling {
@@ -89,8 +96,8 @@ pub fn Tiling.summary(self) -> Text {
   blank = @sheet_count() - @inked.size
   skipped = @grid.columns.count * @grid.rows.count - @sheet_count()
   var summary = @sheet_count().with_noun("sheet", "sheets")
-  if blank > 0 { summary += " ({blank} blank)" }
-  if skipped > 0 { summary += ", {skipped} skipped" }
+  if blank > 0 { summary += " ({blank.with_commas()} blank)" }
+  if skipped > 0 { summary += ", {skipped.with_commas()} skipped" }
   if @turn != :upright { summary += ", turned {@turn.degrees} degrees" }
   summary
 }

@@ -1,0 +1,23 @@
+import ./samples { a4_window, rectangle }
+import ./tiling { Placement }
+
+fn texts(page: [Shape]) -> List<Text> {
+  page.filter_map(shape => if shape is :label(label) { label.text } else { none })
+}
+
+test "a sheet names itself and its printed neighbors, but not a skipped one" {
+  ring = Tiling.new(rectangle(500, 750), a4_window, Placement {})
+  page = draw(ring, Cell { column: 0, row: 1 }, "1. Cape", :a4)
+  expect texts(page) == ["B1", "1. Cape", "50 mm", "join to C1", "join to A1"]
+  expect page.count(shape => shape is :circle(_, _, _)) == 4
+}
+
+test "the outline is cut at the frame" {
+  halves = Tiling.new(rectangle(300, 100), a4_window, Placement {})
+  (low, high) = (point(45 * mm, 98_500), point(45 * mm, 198_500))
+  expect draw(halves, Cell { column: 0, row: 0 }, "", :a4).last() == :lines(:outline, [
+    segment(low, point(200 * mm, low.y)),
+    segment(point(200 * mm, high.y), high),
+    segment(high, low),
+  ])
+}
