@@ -7,6 +7,7 @@ import io
 import system
 import ./commands { SyntaxError }
 import ./geometry { mm }
+import ./map_page
 import ./paper { Paper, Window }
 import ./pdf { Document }
 import ./piece { Piece }
@@ -43,6 +44,7 @@ fn Printer.print(edit self, piece: Piece) {
   @piece_count += 1
   title = "{@piece_count}. {piece.name}"
   best = tiling.fewest_sheets(piece, @window)
+  write(@document.add_page(map_page.draw(best, title, @paper)))
   for cell in best.in_reading_order() {
     write(@document.add_page(sheet_page.draw(best, cell, title, @paper)))
   }

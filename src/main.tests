@@ -13,7 +13,7 @@ test "a file and standard input give the same result" with scenarios {
   with_tool(() => {
     from_file = run_command("cuff.txt")
     expect from_file.exit_code == 0 and from_file.stderr == "1. Cuff: 1 sheet\n"
-    expect page_count(from_file.stdout) == 1
+    expect page_count(from_file.stdout) == 2  // The map, and the sheet.
     expect run_command("", input: cuff) == from_file
     expect run_command("-", input: cuff) == from_file
   })

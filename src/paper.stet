@@ -1,5 +1,5 @@
 // Paper sizes, and how much of a sheet is left for the pattern.
-import ./geometry { mm }
+import ./geometry { Rect, mm }
 
 pub table Paper | width: Int | height: Int {
   letter        | 215_900    | 279_400
@@ -25,6 +25,12 @@ pub fn Paper.window(self, margin: Int, overlap: Int) -> Window? {
   (width, height) = (@width - 2 * border, @height - 2 * border)
   if min(width, height) < 3 * overlap { return none }
   Window { width, height, overlap }
+}
+
+// Returns where a window of this size lies on the paper, which is in the middle.
+pub fn Paper.frame(self, width: Int, height: Int) -> Rect {
+  (left, bottom) = ((@width - width) / 2, (@height - height) / 2)
+  Rect { left, bottom, right: left + width, top: bottom + height }
 }
 
 expect Paper.a4.window(6 * mm, 10 * mm)

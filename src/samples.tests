@@ -1,7 +1,8 @@
-// Pieces and a window that several modules' tests use. Their sizes are given in millimeters.
+// Pieces and helpers that several modules' tests use. Sizes are given in millimeters.
 import ./geometry { Point, Segment, mm, point, segment }
 import ./paper { Window }
 import ./piece { Piece }
+import ./shapes { Shape }
 
 pub const a4_window = Window { width: 190 * mm, height: 277 * mm, overlap: 10 * mm }
 
@@ -25,4 +26,8 @@ pub type Scribble = List<(Spot, Spot)> where 1 <= it.size <= 6
 
 pub fn scribbled(scribble: Scribble) -> Piece {
   Piece { name: "Sample", outline: scribble.map(((a, b)) => segment(a.point(), b.point())) }
+}
+
+pub fn texts(page: [Shape]) -> List<Text> {
+  page.filter_map(shape => if shape is :label(label) { label.text } else { none })
 }

@@ -15,21 +15,12 @@ const ruler_length = 50 * mm
 // top, so that two marks can be lined up without seeing through the paper.
 const mark_overhang = 6 * mm
 
-// The part of the pattern that a sheet shows, and how far it's moved to center it on the paper.
-data View { window: Rect, dx: Int, dy: Int }
+// The part of the pattern that a sheet shows, and its place on the paper. They're the same size.
+data View { window: Rect, frame: Rect }
 
-fn View.new(window: Rect, paper: Paper) -> View {
-  View {
-    window,
-    dx: (paper.width - window.width()) / 2 - window.left,
-    dy: (paper.height - window.height()) / 2 - window.bottom,
-  }
+fn View.place(self, at: Point) -> Point {
+  at.moved(@frame.left - @window.left, @frame.bottom - @window.bottom)
 }
-
-fn View.place(self, at: Point) -> Point { at.moved(@dx, @dy) }
-
-// Returns the window's place on the paper.
-fn View.frame(self) -> Rect { @window.moved(@dx, @dy) }
 
 // Draws as much of the pattern's lines as this sheet shows.
 fn View.draw(self, pen: Pen, lines: [Segment]) -> Shape {
@@ -41,8 +32,8 @@ fn View.draw(self, pen: Pen, lines: [Segment]) -> Shape {
 
 pub fn draw(tiling: Tiling, cell: Cell, title: Str, paper: Paper) -> List<Shape> {
   grid = tiling.grid
-  view = View.new(grid.window(cell), paper)
-  frame = view.frame()
+  frame = paper.frame(grid.columns.length, grid.rows.length)
+  view = View { window: grid.window(cell), frame }
 
   var page = watermark(frame, grid.sheet_name(cell), title) + ruler(frame)
   page.push(:lines(:frame, frame.edges()))

@@ -1,9 +1,5 @@
-import ./samples { a4_window, rectangle }
+import ./samples { a4_window, rectangle, texts }
 import ./tiling { Placement }
-
-fn texts(page: [Shape]) -> List<Text> {
-  page.filter_map(shape => if shape is :label(label) { label.text } else { none })
-}
 
 test "a sheet names itself and its printed neighbors, but not a skipped one" {
   ring = Tiling.new(rectangle(500, 750), a4_window, Placement {})

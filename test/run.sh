@@ -21,7 +21,7 @@ expect_text() {
 printf 'piece Sash\nmove 0 0\nline 700 0\nline 700 90\nline 0 90\nclose\nend\n' > sash.txt
 expect_exit 0 "$PROGRAM" sash.txt
 expect_text err 'Sash: 3 sheets, turned 90 degrees'
-expect_text out '/Count 3'
+expect_text out '/Count 4'
 
 expect_exit 2 "$PROGRAM" missing
 expect_text err 'no such file or folder'
