@@ -1,5 +1,8 @@
 // These tests run the real main on a simulated machine.
+import vectors { vec2 }
 import server/scenarios { CommandResult, becomes_true, run_command, start_command }
+import ./cutting_table { Line, Place }
+import ./samples { Scribble, Spot }
 
 const cuff = "piece Cuff\nmove 0 0\nline 100 0\nline 100 50\nline 0 50\nclose\nend\n"
 
@@ -92,4 +95,82 @@ test "output that can't be written exits with 3" with scenarios {
     process.close_output()
     expect process.wait_for_exit(1m) == 3
   })
+}
+
+// In millimeters. It's less than a printer's dot.
+const tolerance = 0.03
+
+fn rotated(spoke: Place, angle: F64) -> Place {
+  spoke * angle.cos() + vec2(-spoke.y, spoke.x) * angle.sin()
+}
+
+// Prints a piece and tapes it together. Then it lays the draft on top, with one grain arrow on the
+// other, and expects the outlines to match.
+fn check_printout(draft: [Line], tail: Place, options: Str) {
+  grain = vec2(180.0, 240.0)
+  var input = "piece Sample\ngrain {tail.x} {tail.y} {tail.x + grain.x} {tail.y + grain.y}\n"
+  for line in draft {
+    input += "move {line.from.x} {line.from.y}\nline {line.to.x} {line.to.y}\n"
+  }
+
+  printed = run_command(options, input: "{input}end\n")
+  expect printed.exit_code == 0
+
+  taped = cutting_table.tape_together(printed.stdout)
+  for mark in taped.marks {
+    expect taped.marks.count(other => (other - mark).length() < 0.001) == 2
+  }
+
+  // The reported turn only tells us which ends of the arrow's lines are its tail and its tip.
+  degrees = printed.stderr.cut_text("turned ").1?.cut(' ').0.to_float() else 0.0
+  heading = rotated(grain, degrees.to_radians())
+  ends = taped.arrow.flat_map(line => [line.from, line.to]).sorted_by(end => end.dot(heading))
+  shaft = ends[ends.size - 1] - ends[0]
+  angle = grain.cross(shaft).atan2(grain.dot(shaft))
+  expect (shaft.length() - grain.length()).abs() < tolerance
+  expect (angle.to_degrees() - degrees).abs() < 0.05
+
+  laid = draft.map(line => Line {
+    from: ends[0] + rotated(line.from - tail, angle),
+    to: ends[0] + rotated(line.to - tail, angle),
+  })
+
+  expect covers(taped.outline, laid) and covers(laid, taped.outline)
+}
+
+// Whether the first lines run along all of the second, going by a point every few millimeters.
+fn covers(lines: [Line], others: [Line]) -> Bool {
+  for other in others {
+    steps = ((other.to - other.from).length() / 3.0).to_int() else panic("a length is finite")
+    for step in 0..=steps + 1 {
+      at = other.from.mix(other.to, F64(step) / F64(steps + 1))
+      if not lines.any(line => line.distance_to(at) < tolerance) { return false }
+    }
+  }
+
+  true
+}
+
+fn place(spot: Spot) -> Place { vec2(F64(spot.x), F64(spot.y)) * 5.25 }
+
+type Inset = Int where 0 <= it <= 30
+
+test "the taped sheets show the piece as it was drafted" (
+  scribble: Scribble,
+  tail: Spot,
+  paper: Paper,
+  margin: Inset,
+  overlap: Inset,
+) with scenarios {
+  // A line of no length draws nothing, so the notch makes sure that there's an outline.
+  notch = Line { from: vec2(1.0, 2.0), to: vec2(9.0, 3.0) }
+  lines = scribble.filter(((a, b)) => a != b).map(((a, b)) => Line { from: place(a), to: place(b) })
+  options = "--paper {paper.name} --margin {margin} --overlap {overlap + 1}"
+  with_tool(() => check_printout(lines + [notch], place(tail), options))
+}
+
+test "so do those of a cloak with a hollow middle" with scenarios {
+  corners = [vec2(0.0, 0.0), vec2(2900.0, 400.0), vec2(2100.0, 2300.0), vec2(300.0, 1900.0)]
+  outline = List.filled_by(4, i => Line { from: corners[i], to: corners[(i + 1) % 4] })
+  with_tool(() => check_printout(outline, vec2(1200.0, 1000.0), ""))
 }

@@ -1,4 +1,6 @@
 import ./geometry { point }
+import ./samples
+import ./tiling
 
 // Reads commands that have semicolons between them.
 fn read_all(text: Str) -> List<Piece> {
@@ -51,4 +53,24 @@ test "a piece has at most one grain arrow, which isn't part of its outline" {
   expect read_all("piece A; grain 0 0 0 9; grain 0 0 9 0") fails DrawingError.second_grain
   expect read_all("piece A; grain 4 4 4 {each("4", "4.999")}") fails DrawingError.short_grain
   expect read_all("piece A; grain 0 0 0 9; end") fails DrawingError.empty_piece
+}
+
+test "damaged input is refused, or else gives pieces that can be tiled" (
+  position: u8,
+  new_byte: u8?,
+) {
+  var input = concat([
+    "units cm;piece A;move 0 0;line 30 0;curve 30 9 25 20 20 20;",
+    "arc 10 20 180;close;grain 5 5 5 15;end",
+  ])
+  index = Int(position) % input.size
+  if new_byte is some(byte) { input[index] = byte } else { input.truncate(index) }
+
+  var reader = Reader.new()
+  for line in input.split(';') {
+    ended = reader.feed(line) catch _ { return }
+    if ended is some(piece) {
+      expect tiling.fewest_sheets(piece, samples.a4_window).sheet_count() > 0
+    }
+  }
 }
