@@ -105,8 +105,16 @@ fn without_a_spare(sheets: Set<Cell>, inked: Set<Cell>) -> Island? {
     }
   }
 
+  // A link is a blank with just two neighbors. If one link of a chain is needed then they all are,
+  // so a long bridge only has to be tried once.
+  var links = Set<Cell>()
   for cell in sheets {
     if inked.has(cell) { continue }
+    if Side.all.count(side => sheets.has(cell.neighbor(side))) == 2 {
+      links.add(cell)
+      if Side.all.any(side => links.has(cell.neighbor(side))) { continue }
+    }
+
     var loose = copy sheets
     loose.swap_remove(cell)
     island = take_island(edit loose)

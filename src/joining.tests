@@ -56,3 +56,14 @@ test "the sheets hold together, and wouldn't without any one of the blanks" (
     expect 0 <= blank.column < 7 and 0 <= blank.row < 7
   }
 }
+
+test "a second bridge between two islands is spare, and a single one isn't" {
+  inked = Set.of([Cell { column: 0, row: 0 }, Cell { column: 4, row: 0 }])
+  var sheets = Set.of(List.filled_by(5, column => Cell { column, row: 0 }))
+  expect without_a_spare(sheets, inked) is none
+
+  sheets.extend(List.filled_by(5, column => Cell { column, row: 2 }))
+  sheets.extend([Cell { column: 0, row: 1 }, Cell { column: 4, row: 1 }])
+  while without_a_spare(sheets, inked) is some(smaller) { sheets = smaller.cells }
+  expect sheets.size == 9 and holds_together(sheets.keys())
+}
