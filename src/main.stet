@@ -4,6 +4,7 @@
 // piece ends. Only this module uses ports.
 import cli
 import io
+import printf
 import system
 import ./commands { SyntaxError }
 import ./geometry { mm }
@@ -42,7 +43,7 @@ type Printer { paper: Paper, window: Window, document: Document, piece_count: In
 
 fn Printer.print(edit self, piece: Piece) {
   @piece_count += 1
-  title = "{@piece_count}. {piece.name}"
+  title = "{@piece_count}. {printf.replace_control_chars(piece.name)}"
   best = tiling.fewest_sheets(piece, @window)
   write(@document.add_page(map_page.draw(best, title, @paper)))
   for cell in best.in_reading_order() {

@@ -31,6 +31,13 @@ test "a mistake is reported with its line" with scenarios {
   })
 }
 
+test "a name can't send escape codes to the terminal" with scenarios {
+  with_tool(() => {
+    expect run_command("", input: cuff.replace("Cuff", "\u{1b}[31m")).stderr
+      == "1. \u{fffd}[31m: 1 sheet\n"
+  })
+}
+
 test "a missing file exits with 2" with scenarios {
   with_tool(() => {
     expect run_command("x")
