@@ -82,6 +82,11 @@ fn each_piece(file: cli.FileOrDash?, handle: fn(Piece) fails Failure) {
 }
 
 fn run(options: Options, window: Window) {
+  // No more is read until each piece that has ended has been printed.
+  claim before io.Reader.read_line {
+    after Reader.feed returned some(_) { Printer.print returned _ }
+  }
+
   var printer = Printer { paper: options.paper, window, document: Document.new(options.paper) }
   each_piece(options.file, piece => printer.print(piece)) catch failure {
     // The pieces before a mistake are whole, so they still make a PDF that can be printed.

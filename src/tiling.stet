@@ -31,6 +31,8 @@ spec fn prints_all_of(line: Segment, grid: Grid, sheets: Island) -> Bool {
 
 pub fn Tiling.new(piece: Piece, window: Window, placement: Placement) -> Tiling {
   claim result.turn == placement.turn and result.piece == piece.turned(placement.turn)
+  claim result.grid.columns.length == window.width and result.grid.rows.length == window.height
+  claim result.grid.columns.overlap == window.overlap and result.grid.rows.overlap == window.overlap
 
   Placement { turn, across, up } = placement
   turned = piece.turned(turn)
