@@ -18,3 +18,22 @@
 5. The sheets of a piece can be taped into one whole.
 6. Of the tilings that were tried, I get one with the fewest sheets.
 7. A piece's pages come out before the next piece is read.
+
+## Other rules
+- The rotations are the multiples of 15 degrees from 0 to 165, counterclockwise. In a tie, upright
+  beats turned, and centered beats offset.
+- Blank sheets that hold others together count toward "fewest". The map doesn't, and every piece has one.
+- With three or more separate groups of inked sheets, the blanks that join them may not be the fewest possible.
+- A sheet that has only the grain arrow isn't blank.
+- A line may fall exactly on a sheet's frame.
+- Rows are lettered from the top and columns are numbered from the left. Skipped sheets leave gaps in the names.
+- Labels take 4 mm inside the margin. What's left has to be at least three overlaps each way.
+- Coordinates are rounded to micrometers, and have to be within 100 m of zero, which keeps the exact
+  arithmetic in 64 bits. An arc turns at most 360 degrees.
+- A piece needs at least one line, and its outline needn't be closed. It has at most one grain arrow,
+  of 1 mm or more.
+- The first mistake stops the run. A piece with no `end` and input with no pieces are mistakes. If no
+  piece was finished, nothing is written.
+- On paper, a name shows `?` for each character outside Latin-1, apart from Œ, œ, dashes and curly quotes.
+- A PDF's index can't reach past 10 GB, which is some five million pages. The program panics at the
+  end of a longer one.
