@@ -78,7 +78,6 @@ pub fn touches(line: Segment, window: Rect) -> Bool {
   claim result == any at: Fraction { shows(window, line, at) }
 
   span = visible_span(line, window)
-  prove span.is_empty() or shows(window, line, span.enter)
   not span.is_empty()
 }
 
@@ -89,7 +88,6 @@ pub fn clip(line: Segment, window: Rect) -> Segment? {
 
   span = visible_span(line, window)
   if span.is_empty() { return none }
-  prove shows(window, line, span.enter) and shows(window, line, span.leave)
   segment(point_along(line, span.enter), point_along(line, span.leave))
 }
 

@@ -38,10 +38,6 @@ pub fn Rect.has(self, at: Point) -> Bool { @left <= at.x <= @right and @bottom <
 
 pub fn Rect.center(self) -> Point { point(@left + @width() / 2, @bottom + @height() / 2) }
 
-pub fn Rect.moved(self, dx: Int, dy: Int) -> Rect {
-  Rect { left: @left + dx, bottom: @bottom + dy, right: @right + dx, top: @top + dy }
-}
-
 pub fn Rect.edges(self) -> List<Segment> {
   corners = [point(@left, @bottom), point(@right, @bottom), point(@right, @top), point(@left, @top)]
   List.filled_by(4, i => segment(corners[i], corners[(i + 1) % 4]))

@@ -140,6 +140,8 @@ fn Grid.add_inked(self, line: Segment, edit inked: Set<Cell>) {
 
   (first_column, end_column) = @columns.meeting(line.from.x, line.to.x)
   (first_row, end_row) = @rows.meeting(line.from.y, line.to.y)
+
+  // The line can't be on any sheet that the loops leave out.
   prove every cell: Cell {
     if @is_on(line, cell) {
       first_column <= cell.column < end_column and first_row <= cell.row < end_row

@@ -43,7 +43,7 @@ pub proof fn never_scales(turn: Turn, a: Point, b: Point) {
   spec dx = turn.exact_x(b) - turn.exact_x(a)
   spec dy = turn.exact_y(b) - turn.exact_y(a)
   spec squared_distance = (b.x - a.x) * (b.x - a.x) + (b.y - a.y) * (b.y - a.y)
-  claim dx * dx + dy * dy == squared_distance * turn.hypotenuse * turn.hypotenuse by { cases turn }
+  claim dx * dx + dy * dy == squared_distance * turn.hypotenuse * turn.hypotenuse
 }
 
 // Any triangle keeps its signed area, which a mirror would negate.
@@ -51,7 +51,7 @@ pub proof fn never_mirrors(turn: Turn, a: Point, b: Point, c: Point) {
   spec turned_area = (turn.exact_x(b) - turn.exact_x(a)) * (turn.exact_y(c) - turn.exact_y(a))
     - (turn.exact_y(b) - turn.exact_y(a)) * (turn.exact_x(c) - turn.exact_x(a))
   spec area = (b.x - a.x) * (c.y - a.y) - (b.y - a.y) * (c.x - a.x)
-  claim turned_area == area * turn.hypotenuse * turn.hypotenuse by { cases turn }
+  claim turned_area == area * turn.hypotenuse * turn.hypotenuse
 }
 
 test "each turn is counterclockwise, by the angle that it's named for" {
