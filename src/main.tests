@@ -1,8 +1,9 @@
 // These tests run the real main on a simulated machine.
 import vectors { vec2 }
 import server/scenarios { CommandResult, becomes_true, run_command, start_command }
-import ./cutting_table { Line, Place }
+import ./cutting_table
 import ./samples { Scribble, Spot }
+import ./viewer { Line, Place }
 
 const cuff = "piece Cuff\nmove 0 0\nline 100 0\nline 100 50\nline 0 50\nclose\nend\n"
 
@@ -104,6 +105,30 @@ test "output that can't be written exits with 3" with scenarios {
   })
 }
 
+test "the PDF asks to be printed at full size, on one side" with scenarios {
+  with_tool(() => {
+    expect viewer.catalog(run_command("cuff.txt").stdout)
+      .contains("/ViewerPreferences << /PrintScaling /None /Duplex /Simplex >>")
+  })
+}
+
+// A printer would scale a page of any other size to fit.
+test "the pages are the size of the real paper" with scenarios {
+  with_tool(() => {
+    for (options, size) in [
+      ("", vec2(8.5, 11.0) * 25.4),
+      ("--paper legal", vec2(8.5, 14.0) * 25.4),
+      ("--paper tabloid", vec2(11.0, 17.0) * 25.4),
+      ("--paper a4", vec2(210.0, 297.0)),
+      ("--paper a3", vec2(297.0, 420.0)),
+    ] {
+      for page in viewer.pages(run_command(options, input: cuff).stdout) {
+        expect (page.size - size).length() < 0.001
+      }
+    }
+  })
+}
+
 // In millimeters. It's less than a printer's dot.
 const tolerance = 0.03
 
@@ -123,15 +148,17 @@ fn check_printout(draft: [Line], tail: Place, options: Str) {
   printed = run_command(options, input: "{input}end\n")
   expect printed.exit_code == 0
 
-  taped = cutting_table.tape_together(printed.stdout)
-  for mark in taped.marks {
-    expect taped.marks.count(other => (other - mark).length() < 0.001) == 2
+  taped = cutting_table.tape_together(viewer.pages(printed.stdout)[1..])
+  marks = taped.flat_map(sheet => sheet.page.circle_centers.map(mark => mark + sheet.corner))
+  for mark in marks {
+    expect marks.count(other => (other - mark).length() < 0.001) == 2
   }
 
   // The reported turn only tells us which ends of the arrow's lines are its tail and its tip.
   degrees = printed.stderr.cut_text("turned ").1?.cut(' ').0.to_float() else 0.0
   heading = rotated(grain, degrees.to_radians())
-  ends = taped.arrow.flat_map(line => [line.from, line.to]).sorted_by(end => end.dot(heading))
+  arrow = taped.flat_map(sheet => sheet.on_table(sheet.page.medium))
+  ends = arrow.flat_map(line => [line.from, line.to]).sorted_by(end => end.dot(heading))
   shaft = ends[ends.size - 1] - ends[0]
   angle = grain.cross(shaft).atan2(grain.dot(shaft))
   expect (shaft.length() - grain.length()).abs() < tolerance
@@ -142,7 +169,8 @@ fn check_printout(draft: [Line], tail: Place, options: Str) {
     to: ends[0] + rotated(line.to - tail, angle),
   })
 
-  expect covers(taped.outline, laid) and covers(laid, taped.outline)
+  outline = taped.flat_map(sheet => sheet.on_table(sheet.page.heavy))
+  expect covers(outline, laid) and covers(laid, outline)
 }
 
 // Whether the first lines run along all of the second, going by a point every few millimeters.

@@ -1,0 +1,164 @@
+// Reads a PDF as a viewer would: from its index, through its page tree, to each page's operators.
+// It uses none of the program's code. It panics at anything that it doesn't know, since that might
+// move or scale the page. Lengths are millimeters on paper.
+import vectors { Vec2, vec2 }
+
+pub type Place = Vec2<F64>
+pub data Line { from: Place, to: Place }
+
+pub fn Line.length(self) -> F64 { (@to - @from).length() }
+
+pub fn Line.distance_to(self, at: Place) -> F64 {
+  along = @to - @from
+  if along.length() == 0.0 { return (at - @from).length() }
+  nearest = ((at - @from).dot(along) / along.length_squared()).clamp(0.0, 1.0)
+  (at - @from.mix(@to, nearest)).length()
+}
+
+pub data Writing { text: Text, baseline: Line }
+
+pub fn Writing.middle(self) -> Place { @baseline.from.mix(@baseline.to, 0.5) }
+
+// What's on a page, sorted by how it looks.
+pub data Page {
+  size: Place,
+  heavy: List<Line> = [],
+  medium: List<Line> = [],
+  fine: List<Line> = [],
+  gray: List<Line> = [],
+  dashed: List<Line> = [],
+  circle_centers: List<Place> = [],
+  writings: List<Writing> = [],
+}
+
+const mm_per_point = 25.4 / 72.0
+
+fn number(word: Str) -> F64 { word.to_float() else panic("expected a number") }
+
+fn whole(word: Str) -> Int { word.to_int() else panic("expected a whole number") }
+
+fn after(text: Str, key: Str) -> Text { text.cut_text(key).1 else panic("a key is missing") }
+
+fn whole_after(text: Str, key: Str) -> Int { whole(tokens(after(text, key))[0]) }
+
+fn tokens(text: Str) -> List<Text> {
+  text.replace("[", " ").replace("]", " ").words().map(word => "{word}")
+}
+
+data File { text: Str, index: List<Str> }
+
+fn File.new(text: Str) -> File {
+  File { text, index: text[whole_after(text, "\nstartxref\n")..].lines() }
+}
+
+fn File.object(self, id: Int) -> Text {
+  after(@text[whole(@index[id + 2][..10])..].cut_text("\nendobj\n").0, "{id} 0 obj\n")
+}
+
+pub fn catalog(pdf: Str) -> Text {
+  File(pdf).object(whole_after(after(pdf, "\ntrailer\n"), "/Root"))
+}
+
+pub fn pages(pdf: Str) -> List<Page> {
+  file = File(pdf)
+  tree = file.object(whole_after(catalog(pdf), "/Pages"))
+  check_names(tree, "/Type /Pages /Count /MediaBox /Resources /Font /F1 /Kids")
+  box = tokens(after(tree, "/MediaBox"))
+  ["0", "0", width, height, ..] = box else panic("a bad page size")
+  size = vec2(number(width), number(height)) * mm_per_point
+
+  kids = tokens(after(tree, "/Kids").cut(']').0).chunks(3).map(link => file.object(whole(link[0])))
+  if kids.size != whole_after(tree, "/Count") { panic("the pages are miscounted") }
+  kids.map(kid => {
+    check_names(kid, "/Type /Page /Parent /Contents")
+    stream = after(file.object(whole_after(kid, "/Contents")), "\nstream\n")
+    paint(stream.trim_suffix("\nendstream"), size)
+  })
+}
+
+// Refuses entries such as /Rotate and /UserUnit.
+fn check_names(object: Str, known: Str) {
+  for token in tokens(object) {
+    if token.starts_with("/") and not known.words().has(token) { panic("an unknown entry") }
+  }
+}
+
+// PDF's graphics state.
+data Painter {
+  page: Page,
+  unit: F64 = mm_per_point,
+  width: F64 = 1.0,
+  is_black: Bool = true,
+  is_dashed: Bool = false,
+  pen: Place = vec2(0.0, 0.0),
+  path: List<Line> = [],
+  curve_ends: List<Place> = [],
+  font_size: F64 = 0.0,
+  direction: Place = vec2(1.0, 0.0),
+}
+
+fn paint(operators: Str, size: Place) -> Page {
+  var painter = Painter { page: Page { size } }, operands = List<F64>()
+  for line in operators.lines() {
+    (before, rest) = line.cut('(')
+    (string, tail) = (rest else "").cut(')')
+    for token in tokens("{before} {tail else ""}") {
+      if token.to_float() is some(operand) {
+        operands.push(operand)
+      } else {
+        painter.apply(token, operands, string)
+        operands.clear()
+      }
+    }
+  }
+
+  painter.page
+}
+
+fn Painter.apply(edit self, operator: Str, operands: [F64], string: Str) {
+  match (operator, operands) {
+    ("cm", [unit, ..]) if unit > 0.0 and operands == [unit, 0.0, 0.0, unit, 0.0, 0.0] =>
+      @unit *= unit
+    ("w", [width]) => @width = width * @unit
+    ("G", [level]) if level < 0.9 => @is_black = level == 0.0
+    ("d", [_, ..]) => @is_dashed = operands.size > 1
+    ("m", [x, y]) => @pen = vec2(x, y) * @unit
+    ("l", [x, y]) => {
+      @path.push(Line { from: @pen, to: vec2(x, y) * @unit })
+      @pen = vec2(x, y) * @unit
+    }
+    ("c", [_, _, _, _, x, y]) => @curve_ends.push(vec2(x, y) * @unit)
+    ("S", []) => @stroke()
+    ("Tf", [size]) => @font_size = size * @unit
+    ("Tm", [a, b, c, d, x, y]) if c == -b and d == a =>
+      (@direction, @pen) = (vec2(a, b), vec2(x, y) * @unit)
+    ("Tj", []) => @write(string)
+    ("J" | "j" | "g", [_]) | ("re", [_, _, _, _]) | ("f" | "BT" | "ET" | "/F1", []) => {}
+    else => panic("an unknown operator")
+  }
+}
+
+// Nothing shows until it's stroked.
+fn Painter.stroke(edit self) {
+  if @is_dashed {
+    @page.dashed += @path
+  } else if not @is_black {
+    @page.gray += @path
+  } else if @width > 0.5 {
+    @page.heavy += @path
+  } else if @width > 0.25 {
+    @page.medium += @path
+  } else {
+    @page.fine += @path
+  }
+
+  if @curve_ends is [top, _, bottom, _] { @page.circle_centers.push(top.mix(bottom, 0.5)) }
+  @path.clear()
+  @curve_ends.clear()
+}
+
+// Each of Courier's letters takes 0.6 of its size.
+fn Painter.write(edit self, text: Str) {
+  to = @pen + @direction * (0.6 * @font_size * F64(text.size))
+  @page.writings.push(Writing { text, baseline: Line { from: @pen, to } })
+}
