@@ -10,9 +10,9 @@ pub fn Sheet.on_table(self, lines: [Line]) -> List<Line> {
   lines.map(line => Line { from: line.from + @corner, to: line.to + @corner })
 }
 
-fn name_of(page: Page) -> Text { page.writings[0].text }
+pub fn name_of(page: Page) -> Text { page.writings[0].text }
 
-fn joins(page: Page) -> List<Text> {
+pub fn joins(page: Page) -> List<Text> {
   page.writings.filter_map(writing => "{try writing.text.strip_prefix("join to ")}")
 }
 

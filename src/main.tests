@@ -2,6 +2,7 @@
 import vectors { vec2 }
 import server/scenarios { CommandResult, becomes_true, run_command, start_command }
 import ./cutting_table
+import ./inspection
 import ./samples { Scribble, Spot }
 import ./viewer { Line, Place }
 
@@ -129,61 +130,29 @@ test "the pages are the size of the real paper" with scenarios {
   })
 }
 
-// In millimeters. It's less than a printer's dot.
-const tolerance = 0.03
-
-fn rotated(spoke: Place, angle: F64) -> Place {
-  spoke * angle.cos() + vec2(-spoke.y, spoke.x) * angle.sin()
-}
-
-// Prints a piece and tapes it together. Then it lays the draft on top, with one grain arrow on the
-// other, and expects the outlines to match.
-fn check_printout(draft: [Line], tail: Place, options: Str) {
-  grain = vec2(180.0, 240.0)
-  var input = "piece Sample\ngrain {tail.x} {tail.y} {tail.x + grain.x} {tail.y + grain.y}\n"
-  for line in draft {
+// Prints a piece, tapes it together, and looks it over.
+fn check_printout(outline: [Line], tail: Place, paper: Paper, margin: Int, overlap: Int) {
+  grain = Line { from: tail, to: tail + vec2(180.0, 240.0) }
+  var input = "piece Sample\ngrain {tail.x} {tail.y} {grain.to.x} {grain.to.y}\n"
+  for line in outline {
     input += "move {line.from.x} {line.from.y}\nline {line.to.x} {line.to.y}\n"
   }
 
+  options = "--paper {paper.name} --margin {margin} --overlap {overlap}"
   printed = run_command(options, input: "{input}end\n")
   expect printed.exit_code == 0
 
-  taped = cutting_table.tape_together(viewer.pages(printed.stdout)[1..])
-  marks = taped.flat_map(sheet => sheet.page.circle_centers.map(mark => mark + sheet.corner))
-  for mark in marks {
-    expect marks.count(other => (other - mark).length() < 0.001) == 2
-  }
-
-  // The reported turn only tells us which ends of the arrow's lines are its tail and its tip.
+  pages = viewer.pages(printed.stdout)
+  taped = cutting_table.tape_together(pages[1..])
   degrees = printed.stderr.cut_text("turned ").1?.cut(' ').0.to_float() else 0.0
-  heading = rotated(grain, degrees.to_radians())
-  arrow = taped.flat_map(sheet => sheet.on_table(sheet.page.medium))
-  ends = arrow.flat_map(line => [line.from, line.to]).sorted_by(end => end.dot(heading))
-  shaft = ends[ends.size - 1] - ends[0]
-  angle = grain.cross(shaft).atan2(grain.dot(shaft))
-  expect (shaft.length() - grain.length()).abs() < tolerance
-  expect (angle.to_degrees() - degrees).abs() < 0.05
-
-  laid = draft.map(line => Line {
-    from: ends[0] + rotated(line.from - tail, angle),
-    to: ends[0] + rotated(line.to - tail, angle),
-  })
-
-  outline = taped.flat_map(sheet => sheet.on_table(sheet.page.heavy))
-  expect covers(outline, laid) and covers(laid, outline)
-}
-
-// Whether the first lines run along all of the second, going by a point every few millimeters.
-fn covers(lines: [Line], others: [Line]) -> Bool {
-  for other in others {
-    steps = ((other.to - other.from).length() / 3.0).to_int() else panic("a length is finite")
-    for step in 0..=steps + 1 {
-      at = other.from.mix(other.to, F64(step) / F64(steps + 1))
-      if not lines.any(line => line.distance_to(at) < tolerance) { return false }
-    }
+  expect printed.stderr.starts_with("1. Sample: {taped.size} sheet")
+  inspection.check_against_draft(taped, outline, grain, degrees)
+  inspection.check_marks(taped)
+  for sheet in taped {
+    inspection.check_ruler(sheet.page)
+    inspection.check_margins(sheet.page, F64(margin))
+    inspection.check_guides(sheet, taped, F64(overlap))
   }
-
-  true
 }
 
 fn place(spot: Spot) -> Place { vec2(F64(spot.x), F64(spot.y)) * 5.25 }
@@ -200,12 +169,11 @@ test "the taped sheets show the piece as it was drafted" (
   // A line of no length draws nothing, so the notch makes sure that there's an outline.
   notch = Line { from: vec2(1.0, 2.0), to: vec2(9.0, 3.0) }
   lines = scribble.filter(((a, b)) => a != b).map(((a, b)) => Line { from: place(a), to: place(b) })
-  options = "--paper {paper.name} --margin {margin} --overlap {overlap + 1}"
-  with_tool(() => check_printout(lines + [notch], place(tail), options))
+  with_tool(() => check_printout(lines + [notch], place(tail), paper, margin, overlap + 1))
 }
 
 test "so do those of a cloak with a hollow middle" with scenarios {
   corners = [vec2(0.0, 0.0), vec2(2900.0, 400.0), vec2(2100.0, 2300.0), vec2(300.0, 1900.0)]
   outline = List.filled_by(4, i => Line { from: corners[i], to: corners[(i + 1) % 4] })
-  with_tool(() => check_printout(outline, vec2(1200.0, 1000.0), ""))
+  with_tool(() => check_printout(outline, vec2(1200.0, 1000.0), :letter, 6, 10))
 }

@@ -1,0 +1,135 @@
+// Looks over a piece's printed pages, once they're taped together. It uses none of the program's
+// code. Lengths are millimeters.
+import vectors { vec2 }
+import ./cutting_table { Sheet, joins, name_of }
+import ./viewer { Line, Page, Place }
+
+// It's less than a printer's dot.
+const tolerance = 0.03
+
+fn is_near(a: Place, b: Place) -> Bool { (a - b).length() < tolerance }
+
+fn is_same(a: Line, b: Line) -> Bool {
+  (is_near(a.from, b.from) and is_near(a.to, b.to))
+    or (is_near(a.from, b.to) and is_near(a.to, b.from))
+}
+
+fn rotated(spoke: Place, angle: F64) -> Place {
+  spoke * angle.cos() + vec2(-spoke.y, spoke.x) * angle.sin()
+}
+
+// Whether the first lines run along all of the second, going by a point every few millimeters.
+fn covers(lines: [Line], others: [Line]) -> Bool {
+  for other in others {
+    steps = (other.length() / 3.0).to_int() else panic("a length is finite")
+    for step in 0..=steps + 1 {
+      at = other.from.mix(other.to, F64(step) / F64(steps + 1))
+      if not lines.any(line => line.distance_to(at) < tolerance) { return false }
+    }
+  }
+
+  true
+}
+
+fn outline_of(taped: [Sheet]) -> List<Line> {
+  taped.flat_map(sheet => sheet.on_table(sheet.page.heavy))
+}
+
+fn arrow_of(taped: [Sheet]) -> List<Line> {
+  taped.flat_map(sheet => sheet.on_table(sheet.page.medium))
+}
+
+// Lays the draft on top, with one grain arrow on the other, and expects the outlines to match.
+pub fn check_against_draft(taped: [Sheet], draft: [Line], grain: Line, degrees: F64) {
+  // The reported turn only tells us which ends of the arrow's lines are its tail and its tip.
+  drafted = grain.to - grain.from
+  heading = rotated(drafted, degrees.to_radians())
+  ends = arrow_of(taped).flat_map(line => [line.from, line.to]).sorted_by(end => end.dot(heading))
+  shaft = Line { from: ends[0], to: ends[ends.size - 1] }
+  angle = drafted.cross(shaft.to - shaft.from).atan2(drafted.dot(shaft.to - shaft.from))
+  expect (shaft.length() - grain.length()).abs() < tolerance
+  expect (angle.to_degrees() - degrees).abs() < 0.05
+
+  // The head is at the tip, and is whole.
+  bearing = drafted.y.atan2(drafted.x) + angle
+  head = [-4.0, 4.0].map(aside => Line {
+    from: shaft.to,
+    to: shaft.to + rotated(vec2(-12.0, aside), bearing),
+  })
+
+  expect covers(arrow_of(taped), head + [shaft]) and covers(head + [shaft], arrow_of(taped))
+
+  laid = draft.map(line => Line {
+    from: shaft.from + rotated(line.from - grain.from, angle),
+    to: shaft.from + rotated(line.to - grain.from, angle),
+  })
+
+  expect covers(outline_of(taped), laid) and covers(laid, outline_of(taped))
+}
+
+// Each mark lies on one other, and its cross is in the middle of its circle.
+pub fn check_marks(taped: [Sheet]) {
+  marks = taped.flat_map(sheet => sheet.page.circle_centers.map(mark => mark + sheet.corner))
+  for mark in marks {
+    expect marks.count(other => (other - mark).length() < 0.001) == 2
+  }
+
+  for sheet in taped {
+    expect sheet.page.circle_centers.size == 2 * joins(sheet.page).size
+    for center in sheet.page.circle_centers {
+      expect sheet.page.fine.count(arm => arm.distance_to(center) < 0.001) == 2
+    }
+  }
+}
+
+// Returns the gray lines that reach down to the lowest of them.
+fn ruler_of(page: Page) -> List<Line> {
+  page.gray.filter(line => page.gray.all(other => lowest(line) <= lowest(other)))
+}
+
+fn lowest(line: Line) -> F64 { min(line.from.y, line.to.y) }
+
+fn frame_of(page: Page) -> List<Line> {
+  ruler = ruler_of(page)
+  page.gray.filter(line => not ruler.has(line))
+}
+
+// The ruler is as long as its caption says, and has a tick at each centimeter.
+pub fn check_ruler(page: Page) {
+  expect page.writings.count(writing => writing.text == "50 mm") == 1
+
+  ruler = ruler_of(page)
+  [base] = ruler.filter(line => line.from.y == line.to.y) else panic("a ruler has one base line")
+  expect (base.length() - 50.0).abs() < 0.001 and ruler.size == 7
+  for centimeters in 0..=5 {
+    foot = base.from.mix(base.to, F64(centimeters) / 5.0)
+    expect ruler.any(tick => tick.distance_to(foot + vec2(0.0, 1.0)) < 0.001)
+  }
+}
+
+// Nothing is where the printer can't reach.
+pub fn check_margins(page: Page, margin: F64) {
+  baselines = page.writings.map(writing => writing.baseline)
+  for line in page.heavy + page.medium + page.fine + page.gray + page.dashed + baselines {
+    for end in [line.from, line.to] {
+      expect margin <= end.x <= page.size.x - margin and margin <= end.y <= page.size.y - margin
+    }
+  }
+}
+
+// When a neighbor is trimmed to its frame, that edge lies on a dashed line, one overlap in.
+pub fn check_guides(sheet: Sheet, taped: [Sheet], overlap: F64) {
+  names = joins(sheet.page)
+  guides = sheet.on_table(sheet.page.dashed)
+  expect guides.size == names.size
+  for other in taped {
+    if not names.has(name_of(other.page)) { continue }
+    edges = other.on_table(frame_of(other.page))
+    expect guides.count(guide => edges.any(edge => is_same(edge, guide))) == 1
+  }
+
+  for guide in sheet.page.dashed {
+    middle = guide.from.mix(guide.to, 0.5)
+    expect frame_of(sheet.page).any(edge => (edge.distance_to(middle) - overlap).abs() < tolerance)
+  }
+}
