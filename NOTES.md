@@ -27,7 +27,8 @@
 - A sheet that has only the grain arrow isn't blank.
 - A line may fall exactly on a sheet's frame.
 - Rows are lettered from the top and columns are numbered from the left. Skipped sheets leave gaps in the names.
-- Labels take 4 mm inside the margin. What's left has to be at least three overlaps each way.
+- Labels take 4 mm inside the margin. What's left has to be at least three overlaps each way, and
+  90 mm wide, so that the ruler and a neighbor's label fit side by side at the foot.
 - Coordinates are rounded to micrometers, and have to be within 100 m of zero, which keeps the exact
   arithmetic in 64 bits. An arc turns at most 360 degrees.
 - A piece needs at least one line, and its outline needn't be closed. It has at most one grain arrow,

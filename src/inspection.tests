@@ -94,7 +94,7 @@ fn frame_of(page: Page) -> List<Line> {
   page.gray.filter(line => not ruler.has(line))
 }
 
-// The ruler is as long as its caption says, and has a tick at each centimeter.
+// The ruler is as long as its caption says, has a tick at each centimeter, and isn't written over.
 pub fn check_ruler(page: Page) {
   expect page.writings.count(writing => writing.text == "50 mm") == 1
 
@@ -105,6 +105,10 @@ pub fn check_ruler(page: Page) {
     foot = base.from.mix(base.to, F64(centimeters) / 5.0)
     expect ruler.any(tick => tick.distance_to(foot + vec2(0.0, 1.0)) < 0.001)
   }
+
+  in_footer = page.writings.map(writing => writing.baseline).filter(line => line.to.y == base.to.y)
+  footer = (in_footer + [base]).sorted_by(line => line.from.x)
+  for i in 1..footer.size { expect footer[i - 1].to.x < footer[i].from.x }
 }
 
 // Nothing is where the printer can't reach.

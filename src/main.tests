@@ -63,7 +63,15 @@ test "the paper, the margin and the overlap decide how much fits" with scenarios
 
 test "options that leave no room are refused" with scenarios {
   with_tool(() => {
-    for options in ["--margin 100", "--margin -1", "--overlap 0", "--overlap 66", "--paper a0"] {
+    for options in [
+      "--margin 100",
+      "--margin 90 --overlap 9",
+      "--margin 59",
+      "--margin -1",
+      "--overlap 0",
+      "--overlap 66",
+      "--paper a0",
+    ] {
       refused = run_command("cuff.txt {options}")
       expect refused.exit_code == 2 and refused.stdout == ""
     }
@@ -176,4 +184,10 @@ test "so do those of a cloak with a hollow middle" with scenarios {
   corners = [vec2(0.0, 0.0), vec2(2900.0, 400.0), vec2(2100.0, 2300.0), vec2(300.0, 1900.0)]
   outline = List.filled_by(4, i => Line { from: corners[i], to: corners[(i + 1) % 4] })
   with_tool(() => check_printout(outline, vec2(1200.0, 1000.0), :letter, 6, 10))
+}
+
+test "so do those with the least room that the options allow" with scenarios {
+  (margin, overlap) = each((6, 63), (35, 10), (56, 1), (56, 30))
+  outline = [Line { from: vec2(0.0, 0.0), to: vec2(450.0, 20.0) }]
+  with_tool(() => check_printout(outline, vec2(0.0, 10.0), :a4, margin, overlap))
 }

@@ -12,6 +12,9 @@ pub table Paper | width: Int | height: Int {
 // Labels go in a strip between the margin and the pattern, so that they never hide a line.
 pub const label_strip = 4 * mm
 
+// The strip at the foot has to hold the ruler, its caption and a neighbor's label, side by side.
+const least_width = 90 * mm
+
 // The window is the part of a sheet that shows the pattern. It's at least three overlaps each way,
 // which leaves the middle of each side clear of the corners, where four sheets meet.
 pub data Window { width: Int, height: Int, overlap: Int }
@@ -23,7 +26,7 @@ pub fn Paper.window(self, margin: Int, overlap: Int) -> Window? {
 
   border = margin + label_strip
   (width, height) = (@width - 2 * border, @height - 2 * border)
-  if min(width, height) < 3 * overlap { return none }
+  if width < least_width or min(width, height) < 3 * overlap { return none }
   Window { width, height, overlap }
 }
 

@@ -10,6 +10,7 @@ import ./tiling { Tiling }
 const label_size = 3 * mm
 const mark_radius = 3 * mm
 const ruler_length = 50 * mm
+const ruler_and_caption = ruler_length + 13 * mm
 
 // How far a mark's long arm reaches past the overlap. It then shows beside the sheet that's laid on
 // top, so that two marks can be lined up without seeing through the paper.
@@ -73,14 +74,17 @@ fn ruler(frame: Rect) -> List<Shape> {
 }
 
 fn side_label(frame: Rect, side: Side, text: Str) -> Label {
+  center = frame.center()
+  label = Label { text, at: center, size: label_size, align: :middle }
+  past_ruler = frame.left + ruler_and_caption + label.width() / 2
   at = match side {
-    :left => point(frame.left - mm, frame.center().y)
-    :right => point(frame.right + label_size, frame.center().y)
-    :below => point(frame.center().x, frame.bottom - label_size)
-    :above => point(frame.center().x, frame.top + mm)
+    :left => point(frame.left - mm, center.y)
+    :right => point(frame.right + label_size, center.y)
+    :below => point(max(center.x, past_ruler), frame.bottom - label_size)
+    :above => point(center.x, frame.top + mm)
   }
 
-  Label { text, at, size: label_size, align: :middle, runs_upward: side is :left | :right }
+  Label { ..label, at, runs_upward: side is :left | :right }
 }
 
 // Returns the edge of a neighbor's window that lies on this sheet.
