@@ -137,3 +137,46 @@ pub fn check_guides(sheet: Sheet, taped: [Sheet], overlap: F64) {
     expect frame_of(sheet.page).any(edge => (edge.distance_to(middle) - overlap).abs() < tolerance)
   }
 }
+
+// The map is the taped sheets at the scale that it states, the same way round and the same way up.
+pub fn check_map(map: Page, taped: [Sheet]) {
+  [scale] = map.writings.filter_map(writing => stated_scale(writing.text))
+    else panic("a map states its scale")
+
+  // The frames of the map's sheets and those on the table have the same middle.
+  on_table = middle_of(taped.flat_map(sheet => sheet.on_table(frame_of(sheet.page))))
+  shift = middle_of(map.gray) - on_table / scale
+  for (drawn, full_size) in [(map.heavy, outline_of(taped)), (map.medium, arrow_of(taped))] {
+    reduced =
+      full_size.map(line => Line { from: line.from / scale + shift, to: line.to / scale + shift })
+    expect covers(drawn, reduced) and covers(reduced, drawn)
+  }
+
+  boxes = map.gray.chunks(4).list()
+  expect boxes.size == taped.size
+  for sheet in taped {
+    place = middle_of(sheet.on_table(frame_of(sheet.page))) / scale + shift
+    box = boxes.first_where(each => is_near(middle_of(each), place))
+      else panic("a sheet isn't in its place on the map")
+
+    var expected: List<Text> = [name_of(sheet.page)]
+    if sheet.page.heavy.is_empty() and sheet.page.medium.is_empty() { expected.push("blank") }
+    inside = map.writings.filter(writing => encloses(box, writing.middle()))
+    expect inside.map(writing => writing.text) == expected
+  }
+}
+
+fn stated_scale(text: Str) -> F64? {
+  text.strip_prefix("Assembly map at 1:")?.cut('.').0.to_float()
+}
+
+fn middle_of(edges: [Line]) -> Place {
+  var total = vec2(0.0, 0.0)
+  for edge in edges { total = total + edge.from.mix(edge.to, 0.5) }
+  total / F64(edges.size)
+}
+
+fn encloses(box: [Line], at: Place) -> Bool {
+  box.any(edge => edge.from.x < at.x and edge.from.y < at.y)
+    and box.any(edge => edge.from.x > at.x and edge.from.y > at.y)
+}

@@ -156,9 +156,10 @@ fn check_printout(outline: [Line], tail: Place, paper: Paper, margin: Int, overl
   expect printed.stderr.starts_with("1. Sample: {taped.size} sheet")
   inspection.check_against_draft(taped, outline, grain, degrees)
   inspection.check_marks(taped)
+  inspection.check_map(pages[0], taped)
+  for page in pages { inspection.check_margins(page, F64(margin)) }
   for sheet in taped {
     inspection.check_ruler(sheet.page)
-    inspection.check_margins(sheet.page, F64(margin))
     inspection.check_guides(sheet, taped, F64(overlap))
   }
 }
