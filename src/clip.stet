@@ -85,10 +85,29 @@ pub fn touches(line: Segment, window: Rect) -> Bool {
 pub fn clip(line: Segment, window: Rect) -> Segment? {
   claim (result is not none) == touches(line, window)
   claim if result is some(part) { window.has(part.from) and window.has(part.to) }
+  claim if result is some(part) { is_visible_part(part, line, window) }
+
+  // A line that fits is left as it was.
+  claim if window.has(line.from) and window.has(line.to) { result == line }
 
   span = visible_span(line, window)
   if span.is_empty() { return none }
   segment(point_along(line, span.enter), point_along(line, span.leave))
+}
+
+// Whether `part` runs from the first point of the line that's in the window to the last.
+pub spec fn is_visible_part(part: Segment, line: Segment, window: Rect) -> Bool {
+  any span: Span {
+    is_rounded(part.from, line, span.enter)
+      and is_rounded(part.to, line, span.leave)
+      and in_order(span.enter, span.leave)
+      and every at: Fraction { span.has(at) == shows(window, line, at) }
+  }
+}
+
+spec fn is_rounded(rounded: Point, line: Segment, at: Fraction) -> Bool {
+  is_nearest(rounded.x, line.from.x, line.to.x, at)
+    and is_nearest(rounded.y, line.from.y, line.to.y, at)
 }
 
 // Whether `whole` is within a half of the number that's `at` of the way from `from` to `to`.
@@ -97,8 +116,7 @@ spec fn is_nearest(whole: Int, from: Int, to: Int, at: Fraction) -> Bool {
 }
 
 fn point_along(line: Segment, at: Fraction) -> Point {
-  claim is_nearest(result.x, line.from.x, line.to.x, at)
-  claim is_nearest(result.y, line.from.y, line.to.y, at)
+  claim is_rounded(result, line, at)
   claim every window: Rect {
     if shows(window, line, at) { window.has(result) }
   }
