@@ -78,6 +78,14 @@ pub fn Grid.covering(area: Rect, window: Window, across: Offset, up: Offset) -> 
   }
 }
 
+// Whether every sheet has the window's size and overlap.
+pub spec fn Grid.is_made_of(self, window: Window) -> Bool {
+  @columns.length == window.width
+    and @rows.length == window.height
+    and @columns.overlap == window.overlap
+    and @rows.overlap == window.overlap
+}
+
 pub fn Grid.has(self, cell: Cell) -> Bool {
   0 <= cell.column < @columns.count and 0 <= cell.row < @rows.count
 }

@@ -23,6 +23,11 @@ pub data Window { width: Int, height: Int, overlap: Int }
 // Returns none if the margin and the overlap leave too little room.
 pub fn Paper.window(self, margin: Int, overlap: Int) -> Window? {
   require overlap >= mm
+  claim if result is some(window) {
+    window.overlap == overlap
+      and window.width + 2 * (margin + label_strip) == @width
+      and window.height + 2 * (margin + label_strip) == @height
+  }
 
   border = margin + label_strip
   (width, height) = (@width - 2 * border, @height - 2 * border)

@@ -31,8 +31,7 @@ spec fn prints_all_of(line: Segment, grid: Grid, sheets: Island) -> Bool {
 
 pub fn Tiling.new(piece: Piece, window: Window, placement: Placement) -> Tiling {
   claim result.turn == placement.turn and result.piece == piece.turned(placement.turn)
-  claim result.grid.columns.length == window.width and result.grid.rows.length == window.height
-  claim result.grid.columns.overlap == window.overlap and result.grid.rows.overlap == window.overlap
+  claim result.grid.is_made_of(window)
 
   Placement { turn, across, up } = placement
   turned = piece.turned(turn)
@@ -77,6 +76,8 @@ pub fn Tiling.in_reading_order(self) -> List<Cell> {
 // something else saves paper.
 pub fn fewest_sheets(piece: Piece, window: Window) -> Tiling {
   claim result.piece == piece.turned(result.turn)
+  claim result.grid.is_made_of(window)
+  claim any tried: Placement { identical(result, Tiling.new(piece, window, tried)) }
   claim every other: Placement {
     result.sheet_count() <= Tiling.new(piece, window, other).sheet_count()
   }
