@@ -20,6 +20,7 @@ pub type Tiling {
   // Only blank sheets are skipped, and nothing falls outside the grid.
   claim every line in @piece.outline { prints_all_of(line, @grid, @sheets) }
   claim if @piece.grain is some(shaft) { prints_all_of(shaft, @grid, @sheets) }
+  claim every cell in @sheets.cells { @grid.has(cell) }
 
 spec fn prints_all_of(line: Segment, grid: Grid, sheets: Island) -> Bool {
   every at: Fraction {
