@@ -1,6 +1,8 @@
 // Decides which blank sheets have to be printed so that the rest hold together.
 import ./cell { Cell, Side }
 
+part proofs/joining
+
 // Sheets that hold together.
 pub type Island { pub readonly cells: Set<Cell> }
   claim can_be_taped(@cells.keys())
@@ -26,6 +28,7 @@ fn Island.attach(edit self, cell: Cell, side: Side) {
 pub fn connect(inked: Set<Cell>) -> Island {
   claim every cell in inked { result.cells.has(cell) }
   claim every cell in result.cells { is_amid(cell, inked) }
+  claim every cell in result.cells { inked.has(cell) or is_needed(cell, result.cells) }
 
   var island = bridge_islands(inked)
   while without_a_spare(island.cells, inked) is some(smaller) { island = smaller }
@@ -40,9 +43,27 @@ pub spec fn is_amid(cell: Cell, others: Set<Cell>) -> Bool {
     and others.any(other => other.row >= cell.row)
 }
 
+// Whether the other sheets would fall apart without this one.
+pub spec fn is_needed(cell: Cell, sheets: Set<Cell>) -> Bool {
+  any group: SpecSet<Cell> { comes_loose(group, sheets, cell) }
+}
+
+// Whether the group has some but not all of the sheets that are left without `gone`, and none of
+// those is beside one outside the group.
+spec fn comes_loose(group: SpecSet<Cell>, sheets: Set<Cell>, gone: Cell) -> Bool {
+  has_some = any cell in sheets { cell != gone and group.has(cell) }
+  lacks_some = any cell in sheets { cell != gone and not group.has(cell) }
+  has_some and lacks_some and every a: Cell, b: Cell {
+    are_left = sheets.has(a) and sheets.has(b) and a != gone and b != gone
+    if are_left and a.is_beside(b) { group.has(a) == group.has(b) }
+  }
+}
+
 // Removes the first sheet and all that are connected to it, and returns them.
 fn take_island(edit loose: Set<Cell>) -> Island {
   claim is_split(old loose, result.cells, loose)
+  claim result.cells.is_empty() == (old loose).is_empty()
+  claim every cell in result.cells { is_apart(cell, loose) }
 
   if loose.is_empty() { return Island { cells: Set() } }
   first = loose.key_at(0)
@@ -50,18 +71,36 @@ fn take_island(edit loose: Set<Cell>) -> Island {
   var island = Island { cells: Set.of([first]) }, done = 0
   while done < island.cells.size {
     invariant is_split(old loose, island.cells, loose)
+    invariant done <= island.cells.size and island.cells.has(first)
+    invariant every i in 0..done { is_apart(island.cells.key_at(i), loose) }
 
-    cell = island.cells.key_at(done)
-    for side in Side.all {
-      invariant is_split(old loose, island.cells, loose)
-
-      if loose.swap_remove(cell.neighbor(side)) { island.attach(cell, side) }
-    }
-
+    island.take_neighbors(island.cells.key_at(done), edit loose)
     done += 1
   }
 
   island
+}
+
+fn Island.take_neighbors(edit self, cell: Cell, edit loose: Set<Cell>) {
+  proved require @cells.has(cell)
+  claim is_apart(cell, loose)
+  claim (old @cells).keys().is_prefix_of(@cells.keys())
+  claim every other in loose { (old loose).has(other) }
+  claim every sheets: Set<Cell> {
+    if is_split(sheets, old @cells, old loose) { is_split(sheets, @cells, loose) }
+  }
+
+  for i, side in Side.all {
+    invariant every other in loose {
+      if cell.is_beside(other) { Int(cell.side_toward(other)) >= i }
+    }
+
+    if loose.swap_remove(cell.neighbor(side)) { @attach(cell, side) }
+  }
+}
+
+spec fn is_apart(cell: Cell, others: Set<Cell>) -> Bool {
+  every other in others { not cell.is_beside(other) }
 }
 
 // Whether each of the sheets is either taken or left, and there are no others.
@@ -136,21 +175,66 @@ fn without_a_spare(sheets: Set<Cell>, inked: Set<Cell>) -> Island? {
     every cell in smaller.cells { sheets.has(cell) }
   }
 
+  claim if result is none {
+    every cell in sheets { inked.has(cell) or is_needed(cell, sheets) }
+  }
+
   // A link is a blank with just two neighbors. If one link of a chain is needed then they all are,
   // so a long bridge only has to be tried once.
   var links = Set<Cell>()
   for cell in sheets {
-    if inked.has(cell) { continue }
-    if Side.all.count(side => sheets.has(cell.neighbor(side))) == 2 {
-      links.add(cell)
-      if Side.all.any(side => links.has(cell.neighbor(side))) { continue }
+    invariant every link in links {
+      sheets.has(link) and has_two_neighbors(link, sheets) and is_needed(link, sheets)
     }
 
-    var loose = copy sheets
-    loose.swap_remove(cell)
-    island = take_island(edit loose)
-    if loose.is_empty() { return island }
+    invariant every done in sheets {
+      _rest.has(done) or inked.has(done) or is_needed(done, sheets)
+    }
+
+    if inked.has(cell) { continue }
+    if is_link(cell, sheets) {
+      continues_chain = has_neighbor(cell, links)
+      prove every link in links {
+        if link.is_beside(cell) { is_needed(cell, sheets) }
+      } by {
+        next_link_is_needed(sheets, link, cell)
+      }
+
+      links.add(cell)
+      if continues_chain { continue }
+    }
+
+    if without(cell, sheets) is some(island) { return island }
   }
 
   none
+}
+
+// Returns the other sheets, or none if they'd fall apart.
+fn without(cell: Cell, sheets: Set<Cell>) -> Island? {
+  claim if result is none { is_needed(cell, sheets) }
+  claim if result is some(island) {
+    every other: Cell {
+      island.cells.has(other) == (sheets.has(other) and other != cell)
+    }
+  }
+
+  var loose = copy sheets
+  loose.swap_remove(cell)
+  island = take_island(edit loose)
+  if loose.is_empty() { return island }
+  proof falls_apart(sheets, cell, island.cells, loose, island.cells.key_at(0), loose.key_at(0))
+  none
+}
+
+fn is_link(cell: Cell, sheets: Set<Cell>) -> Bool {
+  claim if result { has_two_neighbors(cell, sheets) }
+
+  Side.all.count(side => sheets.has(cell.neighbor(side))) == 2
+}
+
+fn has_neighbor(cell: Cell, others: Set<Cell>) -> Bool {
+  claim result == not is_apart(cell, others)
+
+  Side.all.any(side => others.has(cell.neighbor(side)))
 }

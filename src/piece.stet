@@ -46,6 +46,9 @@ fn barb(shaft: Segment, side: Int) -> Segment {
 pub fn Piece.ink(self) -> List<Segment> {
   claim every line in @outline { result.has(line) }
   claim if @grain is some(shaft) { result.has(shaft) }
+  claim every line: Segment {
+    result.has(line) == (@outline.has(line) or @arrow().has(line))
+  }
 
   @outline + @arrow()
 }
