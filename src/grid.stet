@@ -105,6 +105,10 @@ fn letters(index: Size) -> Text {
 
 // Returns the part of the pattern that a sheet shows.
 pub fn Grid.window(self, cell: Cell) -> Rect {
+  claim every line: Segment, at: Fraction {
+    @shows(cell, line, at) == (@has(cell) and clip.shows(result, line, at))
+  }
+
   Rect {
     left: @columns.low(cell.column),
     bottom: @rows.low(cell.row),

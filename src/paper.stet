@@ -37,6 +37,10 @@ pub fn Paper.window(self, margin: Int, overlap: Int) -> Window? {
 
 // Returns where a window of this size lies on the paper, which is in the middle.
 pub fn Paper.frame(self, width: Int, height: Int) -> Rect {
+  claim result.right - result.left == width and result.top - result.bottom == height
+  claim (result.left + result.right - @width).abs() <= 1
+  claim (result.bottom + result.top - @height).abs() <= 1
+
   (left, bottom) = ((@width - width) / 2, (@height - height) / 2)
   Rect { left, bottom, right: left + width, top: bottom + height }
 }

@@ -1,7 +1,8 @@
 // Lays out one sheet of a piece: its part of the pattern, its joining marks and its labels.
 import ./cell { Cell, Side }
-import ./clip { clip }
+import ./clip { Fraction, clip, is_visible_part, shows }
 import ./geometry { Point, Rect, Segment, mm, point, segment }
+import ./grid { Grid }
 import ./marks { Mark }
 import ./paper { Paper }
 import ./shapes { Label, Pen, Shape }
@@ -17,25 +18,109 @@ const ruler_and_caption = ruler_length + 13 * mm
 const mark_overhang = 6 * mm
 
 // The part of the pattern that a sheet shows, and its place on the paper. They're the same size.
-data View { window: Rect, frame: Rect }
+type View { window: Rect, frame: Rect }
+  claim @frame.right - @frame.left == @window.right - @window.left
+  claim @frame.top - @frame.bottom == @window.top - @window.bottom
+
+fn View.new(grid: Grid, cell: Cell, paper: Paper) -> View {
+  claim result.window == grid.window(cell)
+  claim result.frame == paper.frame(grid.columns.length, grid.rows.length)
+
+  View { window: grid.window(cell), frame: paper.frame(grid.columns.length, grid.rows.length) }
+}
+
+// Whether a place is as far from each edge of the frame as one on the pattern is from that edge of
+// the window. That leaves no room for scaling or mirroring.
+spec fn View.matches(self, on_paper: Point, on_pattern: Point) -> Bool {
+  on_paper.x - @frame.left == on_pattern.x - @window.left
+    and on_paper.x - @frame.right == on_pattern.x - @window.right
+    and on_paper.y - @frame.bottom == on_pattern.y - @window.bottom
+    and on_paper.y - @frame.top == on_pattern.y - @window.top
+}
+
+// Whether a stroke on the paper is all of the line that's in the window.
+spec fn View.traces(self, stroke: Segment, line: Segment) -> Bool {
+  any part: Segment {
+    is_visible_part(part, line, @window)
+      and @matches(stroke.from, part.from)
+      and @matches(stroke.to, part.to)
+  }
+}
+
+// Whether the strokes trace each line that reaches the window, and nothing else.
+spec fn View.traces_all(self, strokes: [Segment], lines: [Segment]) -> Bool {
+  none_is_lost = every line in lines {
+    if any at: Fraction { shows(@window, line, at) } {
+      any stroke in strokes { @traces(stroke, line) }
+    }
+  }
+
+  none_is_lost and every stroke in strokes {
+    any line in lines { @traces(stroke, line) }
+  }
+}
+
+// Whether the page uses this pen to trace the lines, and for no others.
+spec fn View.is_traced(self, page: [Shape], pen: Pen, lines: [Segment]) -> Bool {
+  is_used = any shape in page { shape is :lines(used, _) and used == pen }
+  is_used and every shape in page {
+    if shape is :lines(used, strokes) and used == pen { @traces_all(strokes, lines) }
+  }
+}
+
+// Whether the page has a circle at each mark's place, and no others.
+spec fn View.is_marked(self, page: [Shape], joins: [Mark]) -> Bool {
+  circles = page.filter(shape => shape is :circle(_, _, _))
+  circles.size == joins.size and every i, mark in joins {
+    circles[i] is :circle(_, center, _) and @matches(center, mark.at)
+  }
+}
 
 fn View.place(self, at: Point) -> Point {
+  claim @matches(result, at)
+
   at.moved(@frame.left - @window.left, @frame.bottom - @window.bottom)
 }
 
 // Draws as much of the pattern's lines as this sheet shows.
 fn View.draw(self, pen: Pen, lines: [Segment]) -> Shape {
-  :lines(pen, lines.filter_map(line => {
-    part = try clip(line, @window)
-    segment(@place(part.from), @place(part.to))
-  }))
+  claim result is :lines(used, strokes) and used == pen and @traces_all(strokes, lines)
+
+  :lines(pen, lines.filter_map(line => @stroke(line)))
+}
+
+fn View.stroke(self, line: Segment) -> Segment? {
+  claim (result is not none) == any at: Fraction { shows(@window, line, at) }
+  claim if result is some(stroke) { @traces(stroke, line) }
+
+  part = try clip(line, @window)
+  segment(@place(part.from), @place(part.to))
 }
 
 pub fn draw(tiling: Tiling, cell: Cell, title: Str, paper: Paper) -> List<Shape> {
-  grid = tiling.grid
-  frame = paper.frame(grid.columns.length, grid.rows.length)
-  view = View { window: grid.window(cell), frame }
+  // The page has its sheet's lines and marks, all moved alike, and neither scaled nor mirrored.
+  spec sheet = View.new(tiling.grid, cell, paper)
+  claim sheet.is_traced(result, :outline, tiling.piece.outline)
+  claim sheet.is_traced(result, :grain, tiling.piece.arrow())
+  claim sheet.is_marked(result, marks.on_sheet(tiling.grid, tiling.sheets.cells, cell))
 
+  grid = tiling.grid
+  view = View.new(grid, cell, paper)
+  background(tiling, cell, title, view)
+    + draw_marks(view, marks.on_sheet(grid, tiling.sheets.cells, cell), grid.columns.overlap)
+    + [view.draw(:grain, tiling.piece.arrow()), view.draw(:outline, tiling.piece.outline)]
+}
+
+// Whether none of the shapes could be taken for a line of the pattern, or for a joining mark.
+spec fn is_background(page: [Shape]) -> Bool {
+  every shape in page { shape is :label(_) | :lines(:frame | :guide, _) }
+}
+
+// The sheet's name, ruler and frame, and a label and a dashed guide for each printed neighbor.
+fn background(tiling: Tiling, cell: Cell, title: Str, view: View) -> List<Shape> {
+  claim is_background(result)
+
+  (grid, frame) = (tiling.grid, view.frame)
   var page = watermark(frame, grid.sheet_name(cell), title) + ruler(frame)
   page.push(:lines(:frame, frame.edges()))
   for side in Side.all {
@@ -45,11 +130,7 @@ pub fn draw(tiling: Tiling, cell: Cell, title: Str, paper: Paper) -> List<Shape>
     page.push(view.draw(:guide, [facing_edge(grid.window(neighbor), side)]))
   }
 
-  for mark in marks.on_sheet(grid, tiling.sheets.cells, cell) {
-    page += draw_mark(view, mark, grid.columns.overlap)
-  }
-
-  page + [view.draw(:grain, tiling.piece.arrow()), view.draw(:outline, tiling.piece.outline)]
+  page
 }
 
 // The sheet's name is inside the frame, so that it survives trimming. It's pale, and drawn first.
@@ -96,6 +177,20 @@ fn facing_edge(neighbor: Rect, side: Side) -> Segment {
     :below => segment(point(left, top), point(right, top))
     :above => segment(point(left, bottom), point(right, bottom))
   }
+}
+
+fn draw_marks(view: View, joins: [Mark], overlap: Int) -> List<Shape> {
+  claim view.is_marked(result, joins)
+  claim every shape in result { shape is :circle(:mark, _, _) | :lines(:mark, _) }
+
+  var drawn = List<Shape>()
+  for done, mark in joins {
+    invariant view.is_marked(drawn, joins[..done])
+
+    drawn += draw_mark(view, mark, overlap)
+  }
+
+  drawn
 }
 
 // A circle and a cross, whose long arms run across the seam.
