@@ -42,6 +42,35 @@ type Failure =
 type Printer { paper: Paper, window: Window, document: Document, piece_count: Int = 0 }
 
 fn Printer.print(edit self, piece: Piece) {
+  // The map is drawn first, and then each chosen sheet, once.
+  spec chosen = tiling.fewest_sheets(piece, old @window)
+  claim before map_page.draw(drawn, _, paper) { identical(drawn, chosen) and paper == old @paper }
+  claim before sheet_page.draw(drawn, cell, _, paper) {
+    identical(drawn, chosen)
+      and paper == old @paper
+      and chosen.in_reading_order().get(sheet_page.draw.calls.size) == cell
+  }
+
+  // Each drawing becomes one page, which is written before the next.
+  claim before Document.add_page(_, shapes) {
+    Document.add_page.calls.size == sheet_page.draw.calls.size
+      and if sheet_page.draw called {
+        last sheet_page.draw returned drawn and drawn == shapes
+      } else {
+        last map_page.draw returned drawn and drawn == shapes
+      }
+  }
+
+  claim before io.write_stdout(bytes) {
+    io.write_stdout.calls.size + 1 == Document.add_page.calls.size
+      and last Document.add_page returned page
+      and page.bytes == bytes
+  }
+
+  claim if succeeds {
+    io.write_stdout.calls.size == 1 + chosen.sheet_count() and io.write_stdout never failed
+  }
+
   @piece_count += 1
   title = "{@piece_count}. {printf.replace_control_chars(piece.name)}"
   best = tiling.fewest_sheets(piece, @window)
@@ -86,6 +115,16 @@ fn run(options: Options, window: Window) {
   claim before io.Reader.read_line {
     after Reader.feed returned some(_) { Printer.print returned _ }
   }
+
+  // What's printed is the piece that was just read, on the paper that was asked for.
+  claim before Printer.print(used, piece) {
+    used.paper == options.paper
+      and used.window == window
+      and last Reader.feed returned ended
+      and ended == piece
+  }
+
+  claim never uses Stdout except [Printer.print, Printer.finish]
 
   var printer = Printer { paper: options.paper, window, document: Document.new(options.paper) }
   each_piece(options.file, piece => printer.print(piece)) catch failure {

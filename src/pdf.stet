@@ -20,6 +20,9 @@ pub fn Document.new(paper: Paper) -> Document { Document { paper } }
 
 // Returns the next part of the file.
 pub fn Document.add_page(edit self, shapes: [Shape]) -> Text {
+  // The page tree gets one more page, which is a new object.
+  claim @pages == old @pages + [@positions.size] and @positions.size > old @positions.size
+
   var out = if @pages.is_empty() { @start() } else { "" }
   (contents, page) = (@new_object(), @new_object())
   operators = pdf_page.operators(shapes)
