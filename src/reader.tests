@@ -25,6 +25,52 @@ test "the unit carries over to the next piece, and the pen doesn't" {
   expect read_all("{first}; piece B; line 2 0; end") fails DrawingError.missing_move
 }
 
+table Measure | word: Str | micrometers: Int {
+  millimeter  | "mm"      | 1000
+  centimeter  | "cm"      | 10_000
+  inch        | "in"      | 25_400
+}
+
+type Step = units(Measure) | move(x: i8, y: i8) | line(x: i8, y: i8) | close
+
+fn Measure.point(self, x: i8, y: i8) -> Point {
+  point(Int(x) * @micrometers, Int(y) * @micrometers)
+}
+
+test "a piece has just the lines that were drawn, at their true size in any unit" (
+  steps: List<Step>,
+) {
+  // The model keeps a list of points for each run of the pen.
+  var text = "piece A; move 0 0; line 1 0", unit = Measure.millimeter
+  var runs: List<List<Point>> = [[point(0, 0), point(1000, 0)]]
+  for step in steps {
+    latest = runs.size - 1
+    match step {
+      :units(measure) => {
+        text += "; units {measure.word}"
+        unit = measure
+      }
+      :move(x, y) => {
+        text += "; move {x} {y}"
+        runs.push([unit.point(x, y)])
+      }
+      :line(x, y) => {
+        text += "; line {x} {y}"
+        runs[latest].push(unit.point(x, y))
+      }
+      :close => {
+        text += "; close"
+        runs[latest].push(runs[latest][0])
+      }
+    }
+  }
+
+  lines = runs.flat_map(run => List.filled_by(run.size - 1, i => segment(run[i], run[i + 1])))
+  outline = lines.filter(line => line.from != line.to)
+  grain = segment(unit.point(1, 2), unit.point(3, 5))
+  expect read_all("{text}; grain 1 2 3 5; end") == [Piece { name: "A", outline, grain }]
+}
+
 test "commands that are out of order are refused" {
   expect read_all(each("move 0 0", "end")) fails DrawingError.outside_piece
   expect read_all("piece A; piece B") fails DrawingError.missing_end
@@ -40,6 +86,13 @@ test "a curve ends on its last point, and a positive arc runs counterclockwise" 
   expect last_point("move 110 10; arc 10 10 90") == point(10_000, 110_000)
   expect last_point("move 110 10; arc 10 10 -90") == point(10_000, -90_000)
   expect last_point("move 110 10; arc 10 10 360") == point(110_000, 10_000)
+}
+
+test "a curve leaves toward its first control point, and arrives from its second" {
+  outline = read_all("piece A; move 0 0; curve 0 500 400 900 900 900; end")[0].outline
+  (first, last) = (outline[0].to, outline[outline.size - 1].from)
+  expect 0 <= 20 * first.x < first.y
+  expect 0 <= 20 * (900_000 - last.y) < 900_000 - last.x
 }
 
 test "an arc can't swing out of range" {
