@@ -67,7 +67,8 @@ pub fn check_against_draft(taped: [Sheet], draft: [Line], grain: Line, degrees: 
   expect covers(outline_of(taped), laid) and covers(laid, outline_of(taped))
 }
 
-// Each mark lies on one other, and its cross is in the middle of its circle.
+// Each mark lies on one other, and its cross is in the middle of its circle. One arm reaches past
+// the dashed line, so that it shows beside the sheet that's laid on top.
 pub fn check_marks(taped: [Sheet]) {
   marks = taped.flat_map(sheet => sheet.page.circle_centers.map(mark => mark + sheet.corner))
   for mark in marks {
@@ -77,9 +78,17 @@ pub fn check_marks(taped: [Sheet]) {
   for sheet in taped {
     expect sheet.page.circle_centers.size == 2 * joins(sheet.page).size
     for center in sheet.page.circle_centers {
-      expect sheet.page.fine.count(arm => arm.distance_to(center) < 0.001) == 2
+      arms = sheet.page.fine.filter(arm => arm.distance_to(center) < 0.001)
+      expect arms.size == 2
+      expect arms.any(arm => sheet.page.dashed.any(guide => crosses(arm, guide)))
     }
   }
+}
+
+fn crosses(arm: Line, guide: Line) -> Bool {
+  along = (guide.to - guide.from) / guide.length()
+  (a, b) = (along.cross(arm.from - guide.from), along.cross(arm.to - guide.from))
+  min(a, b) < -0.9 and max(a, b) > 0.9
 }
 
 // Returns the gray lines that reach down to the lowest of them.

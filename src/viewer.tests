@@ -61,7 +61,9 @@ pub fn catalog(pdf: Str) -> Text {
 
 pub fn pages(pdf: Str) -> List<Page> {
   file = File(pdf)
-  tree = file.object(whole_after(catalog(pdf), "/Pages"))
+  tree_id = whole_after(catalog(pdf), "/Pages")
+  tree = file.object(tree_id)
+  if not file.object(whole_after(tree, "/F1")).contains("/BaseFont /Courier") { panic("no font") }
   check_names(tree, "/Type /Pages /Count /MediaBox /Resources /Font /F1 /Kids")
   box = tokens(after(tree, "/MediaBox"))
   ["0", "0", width, height, ..] = box else panic("a bad page size")
@@ -71,6 +73,7 @@ pub fn pages(pdf: Str) -> List<Page> {
   if kids.size != whole_after(tree, "/Count") { panic("the pages are miscounted") }
   kids.map(kid => {
     check_names(kid, "/Type /Page /Parent /Contents")
+    if whole_after(kid, "/Parent") != tree_id { panic("a page has the wrong parent") }
     stream = after(file.object(whole_after(kid, "/Contents")), "\nstream\n")
     paint(stream.trim_suffix("\nendstream"), size)
   })
@@ -90,9 +93,10 @@ data Painter {
   width: F64 = 1.0,
   is_black: Bool = true,
   is_dashed: Bool = false,
+  fill_level: F64 = 0.0,
   pen: Place = vec2(0.0, 0.0),
   path: List<Line> = [],
-  curve_ends: List<Place> = [],
+  rim: List<Place> = [],  // The middle and the end of each curve.
   font_size: F64 = 0.0,
   direction: Place = vec2(1.0, 0.0),
 }
@@ -127,13 +131,20 @@ fn Painter.apply(edit self, operator: Str, operands: [F64], string: Str) {
       @path.push(Line { from: @pen, to: vec2(x, y) * @unit })
       @pen = vec2(x, y) * @unit
     }
-    ("c", [_, _, _, _, x, y]) => @curve_ends.push(vec2(x, y) * @unit)
+    ("c", [x1, y1, x2, y2, x, y]) => {
+      end = vec2(x, y) * @unit
+      @rim.extend([(@pen + vec2(x1 + x2, y1 + y2) * (3.0 * @unit) + end) / 8.0, end])
+      @pen = end
+    }
     ("S", []) => @stroke()
     ("Tf", [size]) => @font_size = size * @unit
     ("Tm", [a, b, c, d, x, y]) if c == -b and d == a =>
       (@direction, @pen) = (vec2(a, b), vec2(x, y) * @unit)
-    ("Tj", []) => @write(string)
-    ("J" | "j" | "g", [_]) | ("re", [_, _, _, _]) | ("f" | "BT" | "ET" | "/F1", []) => {}
+    ("g", [level]) => @fill_level = level
+    ("Tj", []) if @fill_level < 0.9 => @write(string)
+    ("re", [x, y, width, height]) if @fill_level >= 0.9 =>
+      @paint_over(vec2(x, y) * @unit, vec2(x + width, y + height) * @unit)
+    ("J" | "j", [_]) | ("f" | "BT" | "ET" | "/F1", []) => {}
     else => panic("an unknown operator")
   }
 }
@@ -152,9 +163,29 @@ fn Painter.stroke(edit self) {
     @page.fine += @path
   }
 
-  if @curve_ends is [top, _, bottom, _] { @page.circle_centers.push(top.mix(bottom, 0.5)) }
+  if not @rim.is_empty() { @page.circle_centers.push(center_of(@rim)) }
   @path.clear()
-  @curve_ends.clear()
+  @rim.clear()
+}
+
+fn center_of(rim: [Place]) -> Place {
+  [first, _, _, _, opposite, _, _, _] = rim else panic("a circle has four quarters")
+  center = first.mix(opposite, 0.5)
+  radius = (first - center).length()
+  if radius < 0.4 { panic("a circle is too small to see") }
+  if rim.any(at => ((at - center).length() - radius).abs() > 0.01) { panic("a circle isn't round") }
+  center
+}
+
+// A filled rectangle hides what was drawn before it.
+fn Painter.paint_over(edit self, low: Place, high: Place) {
+  @page.heavy.retain(line => not is_inside(line.from, low, high))
+  @page.medium.retain(line => not is_inside(line.from, low, high))
+  @page.writings.retain(writing => not is_inside(writing.middle(), low, high))
+}
+
+fn is_inside(at: Place, low: Place, high: Place) -> Bool {
+  low.x < at.x < high.x and low.y < at.y < high.y
 }
 
 // Each of Courier's letters takes 0.6 of its size.
