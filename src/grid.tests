@@ -22,6 +22,14 @@ test "with no offset, the piece is centered" {
     == Rect { left: -20 * mm, bottom: -20 * mm, right: 170 * mm, top: 40 * mm }
 }
 
+test "each offset puts the piece in its own place, along either axis" {
+  area = Rect { left: 0, bottom: 0, right: 150 * mm, top: 40 * mm }
+  across = Offset.all.map(offset => Grid.covering(area, window, offset, :centered).area().left)
+  up = Offset.all.map(offset => Grid.covering(area, window, :centered, offset).area().bottom)
+  expect across == [-20_000, -42_500, -65_000, -87_500, 0, -40_000]
+  expect up == [-10_000, -22_500, -35_000, -47_500, 0, -20_000]
+}
+
 test "a diagonal leaves the far corners blank" {
   inked = centered_on(280 * mm, 160 * mm).inked([segment(point(0, 0), point(280 * mm, 160 * mm))])
   expect inked.size == 7

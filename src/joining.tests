@@ -32,6 +32,10 @@ test "an island is joined to the nearest part of the outline" {
     == ["#######", "#......", "#......", "#....#.", "#....o.", "#######"]
 }
 
+test "the nearest island is joined first, and a further one may be reached from it" {
+  expect connected(["#....", ".....", "#...#"]) == ["#....", "o....", "#ooo#"]
+}
+
 type Near = Int where 0 <= it < 7
 
 // Spreads from one sheet until nothing changes.
