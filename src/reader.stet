@@ -67,6 +67,17 @@ fn Draft.draw(edit self, drawing: Drawing) {
 fn Draft.placed_pen(self) -> Pen { @pen else fail DrawingError.missing_move }
 
 fn Draft.line_to(edit self, to: Point) {
+  // Any line is kept, however short, and so are those before it.
+  claim if old @pen is some(pen) {
+    succeeds
+      and @piece.outline
+        == if to == pen.at {
+          old @piece.outline
+        } else {
+          old @piece.outline + [Segment { from: pen.at, to }]
+        }
+  }
+
   pen = @placed_pen()
   if to != pen.at { @piece.outline.push(segment(pen.at, to)) }
   @pen = Pen { ..pen, at: to }

@@ -71,6 +71,11 @@ test "a piece has just the lines that were drawn, at their true size in any unit
   expect read_all("{text}; grain 1 2 3 5; end") == [Piece { name: "A", outline, grain }]
 }
 
+test "a line of one micrometer is kept" {
+  expect read_all("piece A; move 0 0; line 0.001 0; end")[0].outline
+    == [segment(point(0, 0), point(1, 0))]
+}
+
 test "commands that are out of order are refused" {
   expect read_all(each("move 0 0", "end")) fails DrawingError.outside_piece
   expect read_all("piece A; piece B") fails DrawingError.missing_end
