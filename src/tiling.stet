@@ -20,6 +20,7 @@ pub type Tiling {
   // Only blank sheets are skipped, and nothing falls outside the grid.
   claim every line in @piece.outline { prints_all_of(line, @grid, @sheets) }
   claim if @piece.grain is some(shaft) { prints_all_of(shaft, @grid, @sheets) }
+  claim every cell in @inked { @sheets.cells.has(cell) }
   claim every cell in @sheets.cells { @grid.has(cell) }
   // A blank sheet is only printed if the others would fall apart without it.
   claim every cell in @sheets.cells { @inked.has(cell) or joining.is_needed(cell, @sheets.cells) }
@@ -36,7 +37,7 @@ pub fn Tiling.new(piece: Piece, window: Window, placement: Placement) -> Tiling 
   claim result.turn == placement.turn and result.piece == piece.turned(placement.turn)
   claim result.grid.is_made_of(window)
 
-  // A sheet is inked just if the outline or the arrow is on it, and then it's printed.
+  // A sheet is inked just if the outline or the arrow is on it.
   claim every cell: Cell {
     result.inked.has(cell) == any line in result.piece.ink() { result.grid.is_on(line, cell) }
   }
