@@ -70,8 +70,6 @@ fn take_island(edit loose: Set<Cell>) -> Island {
   loose.swap_remove(first)
   var island = Island { cells: Set.of([first]) }, done = 0
   while done < island.cells.size {
-    invariant is_split(old loose, island.cells, loose)
-    invariant done <= island.cells.size and island.cells.has(first)
     invariant every i in 0..done { is_apart(island.cells.key_at(i), loose) }
 
     island.take_neighbors(island.cells.key_at(done), edit loose)

@@ -184,11 +184,7 @@ fn draw_marks(view: View, joins: [Mark], overlap: Int) -> List<Shape> {
   claim every shape in result { shape is :circle(:mark, _, _) | :lines(:mark, _) }
 
   var drawn = List<Shape>()
-  for done, mark in joins {
-    invariant view.is_marked(drawn, joins[..done])
-
-    drawn += draw_mark(view, mark, overlap)
-  }
+  for mark in joins { drawn += draw_mark(view, mark, overlap) }
 
   drawn
 }

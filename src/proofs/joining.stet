@@ -71,6 +71,8 @@ proof fn move_the_cut(
   claim is_needed(next, sheets)
 
   regrouped = if group.has(behind) { group.with_key(link) } else { group.without(link) }
+
+  // Neither side is left empty, since `ahead` is on the one that loses `next`.
   prove group.has(ahead) == group.has(next)
   prove comes_loose(regrouped, sheets, next)
 }
