@@ -54,7 +54,14 @@ pub fn Tiling.new(piece: Piece, window: Window, placement: Placement) -> Tiling 
     loses_nothing(line, grid, sheets)
   }
 
+  proof stays_in_grid(grid, inked, sheets.cells)  // The search is slow without this.
   Tiling { turn, piece: turned, grid, inked, sheets }
+}
+
+proof fn stays_in_grid(over: Grid, inked: Set<Cell>, sheets: Set<Cell>) {
+  require every cell in inked { over.has(cell) }
+  require every cell in sheets { joining.is_amid(cell, inked) }
+  claim every cell in sheets { over.has(cell) }
 }
 
 proof fn loses_nothing(line: Segment, over: Grid, sheets: Island) {
