@@ -15,9 +15,10 @@
 2. The grain arrow turns with its piece.
 3. No part of a line is lost: only blank sheets are skipped.
 4. Every joining mark has exactly one partner, at the same place on the pattern.
-5. The sheets of a piece can be taped into one whole.
+5. The sheets of a piece can be taped into one whole, and a blank one is only printed if that needs it.
 6. Of the tilings that were tried, I get one with the fewest sheets.
-7. A piece's pages come out before the next piece is read.
+7. A piece's pages come out before the next piece is read: its map, and one for each sheet.
+8. I can trust the ruler, the dashed lines and the map when I assemble a piece.
 
 ## Other rules
 - The rotations are the multiples of 15 degrees from 0 to 165, counterclockwise. In a tie, upright

@@ -56,20 +56,36 @@ down, as SVG's does, have to be negated first, or they describe the mirror image
 
 ## What's proved, and what's tested
 
-These are proved, for every run that doesn't panic:
+The proofs run from a piece's straight lines to the shapes on its pages. These are proved, for every
+run that doesn't panic:
 - No rotation scales or mirrors a piece, apart from rounding each coordinate to the nearest micrometer.
 - The grain line gets the same rotation as the outline.
-- Every point of the outline and the grain line falls on a sheet that's chosen for printing.
-- Those sheets connect, side to side.
+- The chosen tiling is one of those that are tried, and none of them has fewer sheets. Each of its
+  sheets fills the paper inside the margin and the labels, and has the given overlap.
+- Every point of the outline and the grain arrow falls on a sheet that's chosen for printing. Only
+  blank sheets are skipped, and every chosen sheet is in the grid.
+- Those sheets connect, side to side. Without any one of the blank ones, the rest would fall apart.
+  Another route might still take fewer blanks.
 - Two of them that share a side get two joining marks. Each mark has exactly one partner at the same
   place on the pattern, which is on that neighbor.
-- None of the tilings that are tried has fewer sheets than the chosen one.
-- Once a piece has ended, the call that prints it returns before another line is read.
+- A sheet's page has the whole part of each line that's on the sheet, with its ends rounded to the
+  nearest micrometer, and a circle at each of its marks. They're all moved alike, and aren't scaled or
+  mirrored. It has no other outline, grain line or circle.
+- Unless the output fails, one page is written for the map, and then one for each chosen sheet.
+- Once a piece has ended, those writes return before another line is read.
 
 These are only tested:
-- Reading the commands, drawing arrowheads, and following curves to about 0.02 mm.
-- That no blank sheet which is printed could be left out.
-- Getting the chosen sheets onto pages, with their lines, marks and labels, and the map. One test
-  reads the PDF back, tapes its sheets together by their labels and marks alone, and compares the
-  result with the draft.
-- That the pages leave the program while its input is still open, and pieces up to 200 m across.
+- Reading the options and the commands, units, the shape of an arrowhead, and following curves to
+  about 0.02 mm.
+- The angle of each rotation, and where each offset puts the piece.
+- The rest of a sheet: its ruler, frame, dashed lines and labels, and the crosses of its marks.
+- The assembly map.
+- Turning a page's shapes into PDF, the paper sizes, and asking the viewer to print at full size.
+- That the pages leave the program while its input is still open.
+- That a run ends, and doesn't panic, for pieces up to 200 m across. Arithmetic is checked as it
+  runs, so an overflow would stop the program, and not print a wrong line.
+
+Three tests cover the whole way to the paper. They read the PDF back, tape its sheets together by their
+labels and marks alone, and compare the result with the draft and with the map. They also measure each
+ruler, and check that each trimmed edge lands on a dashed line and that nothing is in the margin. The
+PDF reader is the tests' own, and no test uses a real viewer or a printer.
