@@ -9,10 +9,13 @@ const catalog = 1
 const font = 2
 const page_tree = 3
 
+// The index has ten digits to say where an object starts.
+type Position = Int where 0 <= it < 10_000_000_000
+
 pub type Document {
   paper: Paper,
-  written: Int = 0,                  // How many bytes have been handed out.
-  positions: List<Int> = [0, 0, 0],  // Object n starts at positions[n - 1].
+  written: Int = 0,                       // How many bytes have been handed out.
+  positions: List<Position> = [0, 0, 0],  // Object n starts at positions[n - 1].
   pages: List<Int> = [],
 }
 
