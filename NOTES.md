@@ -37,5 +37,5 @@
 - The first mistake stops the run. A piece with no `end` and input with no pieces are mistakes. If no
   piece was finished, nothing is written.
 - On paper, a name shows `?` for each character outside Latin-1, apart from Œ, œ, dashes and curly quotes.
-- A PDF's index can't reach past 10 GB, which is some five million pages. The program panics at the
-  end of a longer one.
+- A PDF's index can't reach past 10 GB, which is some five million pages. A run stops there with
+  exit 3, as it does on a full disk, and its PDF can't be opened.

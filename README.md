@@ -71,7 +71,8 @@ run that doesn't panic:
 - A sheet's page has the whole part of each line that's on the sheet, with its ends rounded to the
   nearest micrometer, and a circle at each of its marks. They're all moved alike, and aren't scaled or
   mirrored. It has no other outline, grain line or circle.
-- Unless the output fails, one page is written for the map, and then one for each chosen sheet.
+- Unless a write fails or the PDF reaches 10 GB, one page is written for the map, and then one for
+  each chosen sheet.
 - Once a piece has ended, those writes return before another line is read.
 
 These are only tested:

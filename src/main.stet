@@ -10,9 +10,10 @@ import ./commands { SyntaxError }
 import ./geometry { mm }
 import ./map_page
 import ./paper { Paper, Window }
-import ./pdf { Document }
+import ./pdf { Document, TooLong }
 import ./piece { Piece }
 import ./reader { DrawingError, Reader }
+import ./shapes { Shape }
 import ./sheet_page
 import ./tiling
 
@@ -37,6 +38,8 @@ type Failure =
   | no_pieces
   | unreadable(Text)
   | unwritable(Text)
+
+const too_long = Failure.unwritable("a PDF can't hold more than 10 GB")
 
 // The PDF that's on its way to standard output.
 type Printer { paper: Paper, window: Window, document: Document, piece_count: Int = 0 }
@@ -71,18 +74,24 @@ fn Printer.print(edit self, piece: Piece) {
     io.write_stdout.calls.size == 1 + chosen.sheet_count() and io.write_stdout never failed
   }
 
+  claim if fails { io.write_stdout failed or Document.add_page failed }
+
   @piece_count += 1
   title = "{@piece_count}. {printf.replace_control_chars(piece.name)}"
   best = tiling.fewest_sheets(piece, @window)
-  write(@document.add_page(map_page.draw(best, title, @paper)))
-  for cell in best.in_reading_order() {
-    write(@document.add_page(sheet_page.draw(best, cell, title, @paper)))
-  }
+  @write_page(map_page.draw(best, title, @paper))
+  for cell in best.in_reading_order() { @write_page(sheet_page.draw(best, cell, title, @paper)) }
 
   io.print_error("{title}: {best.summary()}")
 }
 
-fn Printer.finish(edit self) { write(@document.finish()) }
+fn Printer.write_page(edit self, shapes: [Shape]) {
+  write(@document.add_page(shapes) catch TooLong(_) { fail too_long })
+}
+
+fn Printer.finish(edit self) {
+  write(@document.finish() catch TooLong(_) { fail too_long })
+}
 
 // This isn't buffered, so a page has left the program by the time it returns.
 fn write(text: Str) {

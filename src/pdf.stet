@@ -12,9 +12,11 @@ const page_tree = 3
 // The index has ten digits to say where an object starts.
 type Position = Int where 0 <= it < 10_000_000_000
 
+pub type TooLong {}
+
 pub type Document {
   paper: Paper,
-  written: Int = 0,                       // How many bytes have been handed out.
+  written: Size = 0,                      // How many bytes have been handed out.
   positions: List<Position> = [0, 0, 0],  // Object n starts at positions[n - 1].
   pages: List<Int> = [],
 }
@@ -24,7 +26,11 @@ pub fn Document.new(paper: Paper) -> Document { Document { paper } }
 // Returns the next part of the file.
 pub fn Document.add_page(edit self, shapes: [Shape]) -> Text {
   // The page tree gets one more page, which is a new object.
-  claim @pages == old @pages + [@positions.size] and @positions.size > old @positions.size
+  claim if succeeds {
+    @pages == old @pages + [@positions.size] and @positions.size > old @positions.size
+  }
+
+  claim if fails { @written >= 10_000_000_000 }
 
   var out = if @pages.is_empty() { @start() } else { "" }
   (contents, page) = (@new_object(), @new_object())
@@ -53,10 +59,7 @@ pub fn Document.finish(edit self) -> Text {
   out + "trailer\n<< /Size {entries} /Root {catalog} 0 R >>\nstartxref\n{@written}\n%%EOF\n"
 }
 
-fn index_entry(position: Int) -> Text {
-  if position >= 10_000_000_000 { panic("a PDF's index can't reach past 10 GB") }
-  "{position.zero_pad(10)} 00000 n \n"
-}
+fn index_entry(position: Position) -> Text { "{position.zero_pad(10)} 00000 n \n" }
 
 fn points(micrometers: Int) -> Text { (F64(micrometers) * 72.0 / 25400.0).to_fixed(3) }
 
@@ -80,7 +83,7 @@ fn Document.new_object(edit self) -> Int {
 
 fn Document.object(edit self, number: Int, body: Str) -> Text {
   text = "{number} 0 obj\n{body}\nendobj\n"
-  @positions[number - 1] = @written
+  @positions[number - 1] = Position.of(@written) else fail TooLong {}
   @written += text.size
   text
 }

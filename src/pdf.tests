@@ -37,3 +37,15 @@ test "the index and the lengths are right, whatever the pages say" (
     expect stream[number_after(head, "/Length")..] == "\nendstream"
   }
 }
+
+test "a document is refused as soon as an object would start past the index's ten digits" {
+  var document = Document.new(:a4)
+  _ = document.add_page([])
+
+  var just_fits = Document { ..document, written: 9_999_999_999 }
+  expect just_fits.finish().contains("\n9999999999 00000 n \n")
+
+  document.written = 10_000_000_000
+  expect document.finish() fails TooLong {}
+  expect document.add_page([]) fails TooLong {}
+}
