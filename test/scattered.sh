@@ -15,3 +15,12 @@ check() {
 }
 
 awk 'BEGIN { for (i = 0; i < 26 * 16; i++) print i % 26 * 500, int(i / 26) * 500 }' | check rows
+
+# The more thinly the marks are strewn, the longer the bridges between them.
+for case in '600 12000' '500 20000' '250 60000'; do
+  set -- $case
+  awk -v marks="$1" -v side="$2" 'BEGIN {
+    srand(marks)
+    for (i = 0; i < marks; i++) print int(rand() * side), int(rand() * side)
+  }' | check "$1 marks strewn over $2 mm"
+done
