@@ -177,31 +177,13 @@ fn without_a_spare(sheets: Set<Cell>, inked: Set<Cell>) -> Island? {
     every cell in sheets { inked.has(cell) or is_needed(cell, sheets) }
   }
 
-  // A link is a blank with just two neighbors. If one link of a chain is needed then they all are,
-  // so a long bridge only has to be tried once.
-  var links = Set<Cell>()
+  needed = bottlenecks(sheets)
   for cell in sheets {
-    invariant every link in links {
-      sheets.has(link) and has_two_neighbors(link, sheets) and is_needed(link, sheets)
-    }
-
     invariant every done in sheets {
       _rest.has(done) or inked.has(done) or is_needed(done, sheets)
     }
 
-    if inked.has(cell) { continue }
-    if is_link(cell, sheets) {
-      continues_chain = has_neighbor(cell, links)
-      prove every link in links {
-        if link.is_beside(cell) { is_needed(cell, sheets) }
-      } by {
-        next_link_is_needed(sheets, link, cell)
-      }
-
-      links.add(cell)
-      if continues_chain { continue }
-    }
-
+    if inked.has(cell) or needed.has(cell) { continue }
     if without(cell, sheets) is some(island) { return island }
   }
 
@@ -225,14 +207,83 @@ fn without(cell: Cell, sheets: Set<Cell>) -> Island? {
   none
 }
 
-fn is_link(cell: Cell, sheets: Set<Cell>) -> Bool {
-  claim if result { has_two_neighbors(cell, sheets) }
+// A stretch of a walk over the sheets, from one of them up to `end`. None of its sheets is beside
+// one that comes after it, or before `earliest`.
+data Branch { earliest: Int, end: Int }
 
-  Side.all.count(side => sheets.has(cell.neighbor(side))) == 2
+// Returns the sheets, after the first, that the others can't do without. Hopcroft and Tarjan's
+// method finds them all in one walk, where `without` would take a walk for each.
+fn bottlenecks(sheets: Set<Cell>) -> Set<Cell> {
+  claim every cell in result { is_needed(cell, sheets) }
+
+  walk = depth_first(sheets)
+  var branches = List.filled(walk.size, Branch { earliest: 0, end: walk.size })
+  var found = Set<Cell>()
+  for start in reverse 1..walk.size {
+    invariant branches.size == walk.size
+    invariant every i, branch in branches { is_branch(walk, i, branch) }
+    invariant every cell in found { is_needed(cell, sheets) }
+
+    // A sheet's branch takes in those that follow it, until it has the sheet's last neighbor.
+    (first, last) = neighbor_range(start, walk)
+    var branch = Branch { earliest: first, end: start + 1 }
+    while branch.end <= last {
+      invariant start < branch.end <= walk.size and branch.earliest <= first
+      invariant only_touches(walk, start + 1, branch)
+      invariant every cell in found { is_needed(cell, sheets) }
+
+      next = branches[branch.end]
+      if next.earliest >= start {
+        proof hangs_by_one_sheet(sheets, walk, start, branch, next)
+        found.add(walk.key_at(start))
+      }
+
+      branch = Branch { earliest: min(branch.earliest, next.earliest), end: next.end }
+    }
+
+    branches[start] = branch
+  }
+
+  found
 }
 
-fn has_neighbor(cell: Cell, others: Set<Cell>) -> Bool {
-  claim result == not is_apart(cell, others)
+// Returns the sheets in the order of a walk that goes as far as it can before it turns back.
+fn depth_first(sheets: Set<Cell>) -> Set<Cell> {
+  claim every cell: Cell { result.has(cell) == sheets.has(cell) }
 
-  Side.all.any(side => others.has(cell.neighbor(side)))
+  var walk = Set<Cell>(), waiting = sheets.keys().reversed()
+  while waiting.pop() is some(cell) {
+    invariant every other in walk { sheets.has(other) }
+    invariant every other in sheets { walk.has(other) or waiting.has(other) }
+
+    if sheets.has(cell) and walk.add(cell) {
+      for side in Side.all { waiting.push(cell.neighbor(side)) }
+    }
+  }
+
+  walk
+}
+
+// Returns the first and last places in the walk that a sheet and its neighbors have.
+fn neighbor_range(place: Int, walk: Set<Cell>) -> (Int, Int) {
+  proved require 0 <= place < walk.size
+  claim result.1 < walk.size
+  claim every i in 0..walk.size {
+    if walk.key_at(place).is_beside(walk.key_at(i)) { result.0 <= i <= result.1 }
+  }
+
+  cell = walk.key_at(place)
+  var first = place, last = place
+  for done, side in Side.all {
+    invariant last < walk.size
+    invariant every i in 0..walk.size {
+      other = walk.key_at(i)
+      if cell.is_beside(other) and Int(cell.side_toward(other)) < done { first <= i <= last }
+    }
+
+    neighbor = walk.position(cell.neighbor(side)) else continue
+    (first, last) = (min(first, neighbor), max(last, neighbor))
+  }
+
+  (first, last)
 }

@@ -71,3 +71,11 @@ test "a second bridge between two islands is spare, and a single one isn't" {
   while without_a_spare(sheets, inked) is some(smaller) { sheets = smaller.cells }
   expect sheets.size == 9 and holds_together(sheets.keys())
 }
+
+// The claim only says that what's found is needed. Each one that's missed would cost a whole walk.
+test "one walk finds every sheet that the others can't do without" (spots: List<(Near, Near)>) {
+  sheets = bridge_islands(Set.of(spots.map(((column, row)) => Cell { column, row }))).cells
+  expect bottlenecks(sheets) == sheets.filter(cell => {
+    cell != sheets.key_at(0) and not holds_together(sheets.keys().filter(other => other != cell))
+  })
+}

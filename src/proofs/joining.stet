@@ -1,4 +1,4 @@
-// Why a blank sheet that's kept is needed, though a chain of them is only tried once.
+// Why a blank sheet that's kept is needed.
 part of joining
 
 proof fn falls_apart(
@@ -22,57 +22,35 @@ proof fn falls_apart(
   prove comes_loose(group, sheets, gone)
 }
 
-spec fn has_two_neighbors(cell: Cell, sheets: Set<Cell>) -> Bool {
-  any a: Cell, b: Cell { lies_between(cell, a, b, sheets) }
+spec fn is_branch(walk: Set<Cell>, start: Int, branch: Branch) -> Bool {
+  start < branch.end <= walk.size and only_touches(walk, start, branch)
 }
 
-// Whether a and b are the sheet's only neighbors.
-spec fn lies_between(cell: Cell, a: Cell, b: Cell, sheets: Set<Cell>) -> Bool {
-  a != b
-    and sheets.has(a)
-    and sheets.has(b)
-    and cell.is_beside(a)
-    and cell.is_beside(b)
-    and every other in sheets {
-      if cell.is_beside(other) { other == a or other == b }
+// Whether the sheets from `start` to the branch's end have all their neighbors in its range.
+spec fn only_touches(walk: Set<Cell>, start: Int, branch: Branch) -> Bool {
+  every i in 0..walk.size, j in 0..walk.size {
+    if start <= i < branch.end and walk.key_at(i).is_beside(walk.key_at(j)) {
+      branch.earliest <= j < branch.end
     }
-}
-
-proof fn next_link_is_needed(sheets: Set<Cell>, link: Cell, next: Cell) {
-  require sheets.has(link), sheets.has(next), link.is_beside(next)
-  require has_two_neighbors(link, sheets), has_two_neighbors(next, sheets), is_needed(link, sheets)
-  claim is_needed(next, sheets)
-
-  prove any behind: Cell { lies_between(link, behind, next, sheets) }
-  prove any ahead: Cell { lies_between(next, link, ahead, sheets) }
-  prove every group: SpecSet<Cell>, behind: Cell, ahead: Cell {
-    if comes_loose(group, sheets, link)
-        and lies_between(link, behind, next, sheets)
-        and lies_between(next, link, ahead, sheets) {
-      is_needed(next, sheets)
-    }
-  } by {
-    move_the_cut(sheets, group, behind, link, next, ahead)
   }
 }
 
-// If the chain is cut one link further on, the same sheets come loose, and `link` stays with the
-// sheet behind it.
-proof fn move_the_cut(
+// Nothing between the sheet at `start` and the branch `next` touches that branch. If nothing
+// earlier does either, then without that sheet it comes loose from the walk's first.
+proof fn hangs_by_one_sheet(
   sheets: Set<Cell>,
-  group: SpecSet<Cell>,
-  behind: Cell,
-  link: Cell,
-  next: Cell,
-  ahead: Cell,
+  walk: Set<Cell>,
+  start: Int,
+  between: Branch,
+  next: Branch,
 ) {
-  require lies_between(link, behind, next, sheets), lies_between(next, link, ahead, sheets)
-  require comes_loose(group, sheets, link)
-  claim is_needed(next, sheets)
+  require every cell: Cell { walk.has(cell) == sheets.has(cell) }
+  require 1 <= start < between.end, only_touches(walk, start + 1, between)
+  require is_branch(walk, between.end, next), next.earliest >= start
+  claim is_needed(walk.key_at(start), sheets)
 
-  regrouped = if group.has(behind) { group.with_key(link) } else { group.without(link) }
-
-  // Neither side is left empty, since `ahead` is on the one that loses `next`.
-  prove group.has(ahead) == group.has(next)
-  prove comes_loose(regrouped, sheets, next)
+  group = SpecSet.of(walk.keys()[between.end..next.end])
+  prove every i in 0..walk.size { group.has(walk.key_at(i)) == (between.end <= i < next.end) }
+  prove group.has(walk.key_at(between.end)) and not group.has(walk.key_at(0))
+  prove comes_loose(group, sheets, walk.key_at(start))
 }
