@@ -28,6 +28,11 @@ pub fn Piece.turned(self, turn: Turn) -> Piece {
 
 // Returns the grain arrow's shaft and the two sides of its head, or nothing if there's no grain.
 pub fn Piece.arrow(self) -> List<Segment> {
+  claim result.size == if @grain is none { 0 } else { 3 }
+  claim if @grain is some(grain) {
+    result[0] == grain and result[1].from == grain.to and result[2].from == grain.to
+  }
+
   shaft = @grain else return []
   [shaft, barb(shaft, 1), barb(shaft, -1)]
 }
