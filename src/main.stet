@@ -120,6 +120,11 @@ fn each_piece(file: cli.FileOrDash?, handle: fn(Piece) fails Failure) {
 }
 
 fn run(options: Options, window: Window) {
+  // Each line goes to the reader before the next is read.
+  claim before io.Reader.read_line {
+    after io.Reader.read_line returned some(_) { Reader.feed called }
+  }
+
   // No more is read until each piece that has ended has been printed.
   claim before io.Reader.read_line {
     after Reader.feed returned some(_) { Printer.print returned _ }

@@ -27,6 +27,12 @@ pub fn Reader.new() -> Reader { Reader {} }
 
 // Returns the piece that this line ends, if it ends one.
 pub fn Reader.feed(edit self, line: [u8]) -> Piece? {
+  // A piece is handed over whole, at its `end` and at no other line.
+  claim if succeeds { (result is not none) == (commands.parse returned some(:end)) }
+  claim if succeeds and result is some(ended) {
+    old @draft is some(draft) and ended == draft.piece and @draft is none
+  }
+
   match try commands.parse(line, @unit) {
     :units(unit) => @unit = unit
     :piece(name) => {
