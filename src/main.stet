@@ -164,6 +164,13 @@ fn report(failure: Failure) -> u8 {
 }
 
 fn main() -> u8 {
+  // The sheets have the overlap that was asked for, and fill the paper up to its margin and labels.
+  claim before run(asked, window) {
+    window.overlap == asked.overlap * mm
+      and window.width + 2 * (asked.margin * mm + paper.label_strip) == asked.paper.width
+      and window.height + 2 * (asked.margin * mm + paper.label_strip) == asked.paper.height
+  }
+
   options = cli.read<Options>("tile") catch e { return cli.report(e) }
   window = options.paper.window(options.margin * mm, options.overlap * mm) else return cli.report(
     cli.invalid("tile", "--margin and --overlap leave too little of the paper")
