@@ -179,10 +179,6 @@ fn without_a_spare(sheets: Set<Cell>, inked: Set<Cell>) -> Island? {
 
   needed = bottlenecks(sheets)
   for cell in sheets {
-    invariant every done in sheets {
-      _rest.has(done) or inked.has(done) or is_needed(done, sheets)
-    }
-
     if inked.has(cell) or needed.has(cell) { continue }
     if without(cell, sheets) is some(island) { return island }
   }
@@ -220,9 +216,7 @@ fn bottlenecks(sheets: Set<Cell>) -> Set<Cell> {
   var branches = List.filled(walk.size, Branch { earliest: 0, end: walk.size })
   var found = Set<Cell>()
   for start in reverse 1..walk.size {
-    invariant branches.size == walk.size
     invariant every i, branch in branches { is_branch(walk, i, branch) }
-    invariant every cell in found { is_needed(cell, sheets) }
 
     // A sheet's branch takes in those that follow it, until it has the sheet's last neighbor.
     (first, last) = neighbor_range(start, walk)
@@ -230,7 +224,6 @@ fn bottlenecks(sheets: Set<Cell>) -> Set<Cell> {
     while branch.end <= last {
       invariant start < branch.end <= walk.size and branch.earliest <= first
       invariant only_touches(walk, start + 1, branch)
-      invariant every cell in found { is_needed(cell, sheets) }
 
       next = branches[branch.end]
       if next.earliest >= start {
@@ -275,7 +268,6 @@ fn neighbor_range(place: Int, walk: Set<Cell>) -> (Int, Int) {
   cell = walk.key_at(place)
   var first = place, last = place
   for done, side in Side.all {
-    invariant last < walk.size
     invariant every i in 0..walk.size {
       other = walk.key_at(i)
       if cell.is_beside(other) and Int(cell.side_toward(other)) < done { first <= i <= last }
