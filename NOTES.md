@@ -7,7 +7,17 @@
 - **When do sheets "connect"?** Here, when they share a side. A corner is too little to tape. A ring
   of sheets around a blank middle counts as connected.
 - **Is a sheet blank if its only line is in the overlap,** where its neighbor has that line too?
-  Here it isn't, so it's printed.
+  Here it isn't, so it's printed. Skipping those would save about 3% of the paper, but the line
+  could then be hidden if it were on the lower sheet of a join.
+- **Must the blank sheets be the fewest possible?** Here each one that's printed is needed. But with
+  three or more separate groups of inked sheets another route may take fewer, so the same piece can
+  take a sheet more if its lines are drawn in another order. An exact search would be too slow past
+  a handful of groups.
+- **Should `units` last past the end of a piece?** Here it does. So in `cat a b | tile`, if a says
+  `units cm` and b relies on the default of mm, b's pieces come out ten times too large. The
+  alternative is that every piece has to give its unit.
+- **Do names need more than Latin-1?** Here other characters print as `?`, apart from Œ, œ, dashes
+  and curly quotes, so `⅝″ seams` becomes `?? seams`. More would take a font inside the PDF.
 - **Must a piece have a grain arrow?** Here it may have none, as felt and leather have no grain.
 
 ## Rules that must always hold
@@ -24,7 +34,6 @@
 - The rotations are the multiples of 15 degrees from 0 to 165, counterclockwise. In a tie, upright
   beats turned, and centered beats offset.
 - Blank sheets that hold others together count toward "fewest". The map doesn't, and every piece has one.
-- With three or more separate groups of inked sheets, the blanks that join them may not be the fewest possible.
 - A sheet that has only the grain arrow isn't blank.
 - A line may fall exactly on a sheet's frame.
 - Rows are lettered from the top and columns are numbered from the left. Skipped sheets leave gaps in the names.
@@ -36,6 +45,6 @@
   of 1 mm or more.
 - The first mistake stops the run. A piece with no `end` and input with no pieces are mistakes. If no
   piece was finished, nothing is written.
-- On paper, a name shows `?` for each character outside Latin-1, apart from Œ, œ, dashes and curly quotes.
+- A byte-order mark is only allowed at the start of the input.
 - A PDF's index can't reach past 10 GB, which is some five million pages. A run stops there with
   exit 3, as it does on a full disk, and its PDF can't be opened.

@@ -59,7 +59,7 @@ down, as SVG's does, have to be negated first, or they describe the mirror image
 The proofs run from a piece's straight lines to the shapes on its pages. These are proved, for every
 run that doesn't panic:
 - No rotation scales or mirrors a piece, apart from rounding each coordinate to the nearest micrometer.
-- The grain line gets the same rotation as the outline.
+- The grain line gets the same rotation as the outline. Its arrow is that line, and two more from its tip.
 - The chosen tiling is one of those that are tried, and none of them has fewer sheets. Each of its
   sheets fills the paper inside the margin and the labels, and has the given overlap.
 - Every point of the outline and the grain arrow falls on a sheet that's chosen for printing. Only
@@ -73,11 +73,12 @@ run that doesn't panic:
   mirrored. It has no other outline, grain line or circle.
 - Unless a write fails or the PDF reaches 10 GB, one page is written for the map, and then one for
   each chosen sheet.
-- Once a piece has ended, those writes return before another line is read.
+- Once a piece's `end` has been read, those writes return before another line is, unless the piece is
+  refused as a mistake.
 
 These are only tested:
-- Reading the options and the commands, units, the shape of an arrowhead, and following curves to
-  about 0.02 mm.
+- Reading the options and the commands, which of them are refused, units, the shape of an arrowhead,
+  and following curves to about 0.02 mm.
 - The angle of each rotation, and where each offset puts the piece.
 - The rest of a sheet: its ruler, frame, dashed lines and labels, and the crosses of its marks.
 - The assembly map.
@@ -85,6 +86,9 @@ These are only tested:
 - That the pages leave the program while its input is still open.
 - That a run ends, and doesn't panic, for pieces up to 200 m across. Arithmetic is checked as it
   runs, so an overflow would stop the program, and not print a wrong line.
+- That a piece with hundreds of separate marks takes seconds. Joining separate groups still takes
+  time that grows with the square of the sheets, so thousands of those can take minutes.
+- The exit code at 10 GB, by slow/too_long.sh, which has to be run by hand.
 
 Three tests cover the whole way to the paper. They read the PDF back, tape its sheets together by their
 labels and marks alone, and compare the result with the draft and with the map. They also measure each
