@@ -4,7 +4,7 @@
 set -eu
 
 piece() {
-  printf 'piece '
+  printf 'units mm\npiece '
   head -c 3000000 /dev/zero | tr '\0' x
   printf '\nmove 100000 0\narc 0 0 360\nend\n'
 }

@@ -6,7 +6,7 @@ import ./inspection
 import ./samples { Scribble, Spot }
 import ./viewer { Line, Place }
 
-const cuff = "piece Cuff\nmove 0 0\nline 100 0\nline 100 50\nline 0 50\nclose\nend\n"
+const cuff = "units mm\npiece Cuff\nmove 0 0\nline 100 0\nline 100 50\nline 0 50\nclose\nend\n"
 
 fn page_count(file: Str) -> Int { file.count("/Type /Page ") }
 
@@ -26,10 +26,10 @@ test "a file and standard input give the same result" with scenarios {
 
 test "a mistake is reported with its line" with scenarios {
   with_tool(() => {
-    expect run_command("", input: "piece Cuff\n\nmove 0 zero\n")
-      == CommandResult { exit_code: 1, stderr: "tile: line 3: `zero` isn't a number\n" }
-    expect run_command("", input: "piece Cuff\nmove 0 0\n")
-      == CommandResult { exit_code: 1, stderr: "tile: line 2: the piece above has no `end`\n" }
+    expect run_command("", input: "units mm\npiece Cuff\n\nmove 0 zero\n")
+      == CommandResult { exit_code: 1, stderr: "tile: line 4: `zero` isn't a number\n" }
+    expect run_command("", input: "units mm\npiece Cuff\nmove 0 0\n")
+      == CommandResult { exit_code: 1, stderr: "tile: line 3: the piece above has no `end`\n" }
   })
 }
 
@@ -49,7 +49,7 @@ test "a missing file exits with 2" with scenarios {
 
 test "the paper, the margin and the overlap decide how much fits" with scenarios {
   with_tool(() => {
-    panel = "piece Panel\nmove 0 0\nline 380 0\nline 380 255\nline 0 255\nclose\nend\n"
+    panel = "units mm\npiece Panel\nmove 0 0\nline 380 0\nline 380 255\nline 0 255\nclose\nend\n"
     for (options, summary) in [
       ("", "2 sheets"),
       ("--paper a3", "1 sheet, turned 90 degrees"),
@@ -141,7 +141,7 @@ test "the pages are the size of the real paper" with scenarios {
 // Prints a piece, tapes it together, and looks it over.
 fn check_printout(outline: [Line], tail: Place, paper: Paper, margin: Int, overlap: Int) {
   grain = Line { from: tail, to: tail + vec2(180.0, 240.0) }
-  var input = "piece Sample\ngrain {tail.x} {tail.y} {grain.to.x} {grain.to.y}\n"
+  var input = "units mm\npiece Sample\ngrain {tail.x} {tail.y} {grain.to.x} {grain.to.y}\n"
   for line in outline {
     input += "move {line.from.x} {line.from.y}\nline {line.to.x} {line.to.y}\n"
   }

@@ -2,10 +2,10 @@ import ./geometry { point }
 import ./samples
 import ./tiling
 
-// Reads commands that have semicolons between them.
+// Reads commands that have semicolons between them, after a first line of `units mm`.
 fn read_all(text: Str) -> List<Piece> {
   var reader = Reader.new(), pieces = List<Piece>()
-  for line in text.split(';') {
+  for line in "units mm;{text}".split(';') {
     if reader.feed(line) is some(piece) { pieces.push(piece) }
   }
 

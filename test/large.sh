@@ -12,6 +12,7 @@ check() {
 }
 
 cat > widest.txt <<'END'
+units mm
 piece Square
 move -100000 -100000
 line 100000 -100000
@@ -29,13 +30,14 @@ END
 check widest.txt 2
 
 awk 'BEGIN {
-  print "piece Traced\nmove 1500 0"
+  print "units mm\npiece Traced\nmove 1500 0"
   for (i = 1; i < 100000; i++) printf "line %.3f %.3f\n", 1500 * cos(i / 15916), 1500 * sin(i / 15916)
   print "close\nend"
 }' > traced.txt
 check traced.txt 1
 
 awk 'BEGIN {
+  print "units mm"
   for (i = 0; i < 1000; i++) print "piece Gore\nmove 0 0\nline 400 0\nline 200", 300 + i, "\nclose\nend"
 }' > stream.txt
 check stream.txt 1000

@@ -18,7 +18,7 @@ expect_text() {
   grep -qF -- "$2" "$1" || { echo "expected '$2' in $1, but got: $(cat "$1")"; exit 1; }
 }
 
-printf 'piece Sash\nmove 0 0\nline 700 0\nline 700 90\nline 0 90\nclose\nend\n' > sash.txt
+printf 'units mm\npiece Sash\nmove 0 0\nline 700 0\nline 700 90\nline 0 90\nclose\nend\n' > sash.txt
 expect_exit 0 "$PROGRAM" sash.txt
 expect_text err 'Sash: 3 sheets, turned 90 degrees'
 expect_text out '/Count 4'

@@ -6,7 +6,7 @@ set -eu
 # Tiles a piece that has a small mark at each "X Y" of standard input. $1 names the case.
 check() {
   awk '
-    BEGIN { print "piece Backdrop" }
+    BEGIN { print "units mm\npiece Backdrop" }
     { print "move", $1, $2; print "line", $1 + 5, $2 }
     END { print "end" }
   ' > piece.txt

@@ -3,7 +3,7 @@
 set -eu
 
 piece() {
-  printf 'piece %s\nmove 0 0\nline 700 0\nline 700 90\nline 0 90\nclose\nend\n' "$1"
+  printf 'units mm\npiece %s\nmove 0 0\nline 700 0\nline 700 90\nline 0 90\nclose\nend\n' "$1"
 }
 
 pages() {
