@@ -33,6 +33,20 @@ test "a mistake is reported with its line" with scenarios {
   })
 }
 
+test "a coordinate before the first `units` is a mistake" with scenarios {
+  with_tool(() => {
+    advice = "put `units mm`, `units cm` or `units in` first"
+    pocket = "piece Pocket\nmove 0 0\nline 150 0\nline 150 200\nline 0 200\nclose\nend\n"
+    expect run_command("", input: pocket)
+      == CommandResult { exit_code: 1, stderr: "tile: line 2: {advice}\n" }
+
+    tab =
+      "# A tab\npiece Tab\ngrain 2 1 8 1\nunits cm\nmove 0 0\nline 10 0\nline 10 4\nclose\nend\n"
+    expect run_command("", input: tab)
+      == CommandResult { exit_code: 1, stderr: "tile: line 3: {advice}\n" }
+  })
+}
+
 test "a name can't send escape codes to the terminal" with scenarios {
   with_tool(() => {
     expect run_command("", input: cuff.replace("Cuff", "\u{1b}[31m")).stderr
