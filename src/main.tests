@@ -206,3 +206,50 @@ test "so do those with the least room that the options allow" with scenarios {
   outline = [Line { from: vec2(0.0, 0.0), to: vec2(450.0, 20.0) }]
   with_tool(() => check_printout(outline, vec2(0.0, 10.0), :a4, margin, overlap))
 }
+
+table Measure | word: Str {
+  inch        | "in"
+  centimeter  | "cm"
+  millimeter  | "mm"
+}
+
+type UnitsPlace = nowhere | above | inside | midway | below
+
+// A small piece, with at most one `units` line.
+data Tab { measure: Measure, place: UnitsPlace }
+
+fn Tab.units_at(self, place: UnitsPlace) -> Text {
+  if place == @place { "units {@measure.word}\n" } else { "" }
+}
+
+fn Tab.text(self) -> Text {
+  "{@units_at(:above)}piece Tab\n{@units_at(:inside)}move 1 0\nline 5 0\n"
+    + "{@units_at(:midway)}line 0 3\nclose\nend\n{@units_at(:below)}"
+}
+
+data PatternFile { first: Tab, second: Tab? }
+
+fn PatternFile.text(self) -> Text { @first.text() + (@second?.text() else "") }
+
+type PatternFiles = List<PatternFile> where 2 <= it.size <= 4
+
+// Returns the pattern's lines on each page, or none if the input is refused.
+fn printed_outlines(input: Str) -> List<List<Line>>? {
+  printed = run_command("", input)
+  if printed.exit_code != 0 { return none }
+  viewer.pages(printed.stdout).map(page => page.heavy)
+}
+
+test "files that print alone print joined, with each piece at the same size" (files: PatternFiles)
+    with scenarios {
+  with_tool(() => {
+    var joined = "", expected = List<List<Line>>()
+    for file in files {
+      alone = printed_outlines(file.text()) else continue
+      joined += file.text()
+      expected += alone
+    }
+
+    if joined != "" { expect printed_outlines(joined) == expected }
+  })
+}
