@@ -13,9 +13,6 @@
   three or more separate groups of inked sheets another route may take fewer, so the same piece can
   take a sheet more if its lines are drawn in another order. An exact search would be too slow past
   a handful of groups.
-- **Should `units` last past the end of a piece?** Here it does. So in `cat a b | tile`, if a says
-  `units cm` and b relies on the default of mm, b's pieces come out ten times too large. The
-  alternative is that every piece has to give its unit.
 - **Do names need more than Latin-1?** Here other characters print as `?`, apart from Œ, œ, dashes
   and curly quotes, so `⅝″ seams` becomes `?? seams`. More would take a font inside the PDF.
 - **Must a piece have a grain arrow?** Here it may have none, as felt and leather have no grain.
@@ -29,6 +26,8 @@
 6. Of the tilings that were tried, I get one with the fewest sheets.
 7. A piece's pages come out before the next piece is read: its map, and one for each sheet.
 8. I can trust the ruler, the dashed lines and the map when I assemble a piece.
+9. If each of several files prints alone and ends in a newline, then joined in any order they print
+   too, and every piece has the size that it has alone.
 
 ## Other rules
 - The rotations are the multiples of 15 degrees from 0 to 165, counterclockwise. In a tie, upright

@@ -44,7 +44,7 @@ down, as SVG's does, have to be negated first, or they describe the mirror image
 
 | Command | |
 |-|-|
-| `units mm`, `units cm`, `units in` | sets the unit from here on. It starts as mm |
+| `units mm`, `units cm`, `units in` | sets the unit until the next `units`, even past the end of a piece |
 | `piece NAME` … `end` | one piece. Its name is the rest of the line |
 | `move X Y` | puts the pen down somewhere new, for the outline, a notch or a dart |
 | `line X Y` | draws a straight line |
@@ -53,6 +53,14 @@ down, as SVG's does, have to be negated first, or they describe the mirror image
 | `close` | draws a line back to the last `move` |
 | `grain X1 Y1 X2 Y2` | the grain arrow, from its tail to its tip |
 | `# …` | a comment, except within a name |
+
+There's no default unit, so a `units` line has to come before the first coordinate. It may stand
+before a piece or inside one.
+
+**To print several files,** join them, as in `cat cloak.txt skirt.txt | tmp/tile`. If each prints
+alone and ends in a newline, they print together in any order, and every piece keeps its size. But
+the input can't show where one file ends. So a file with no `units` line, joined after another, takes
+that one's unit with no warning, and so do any coordinates above a file's first `units` line.
 
 ## What's proved, and what's tested
 

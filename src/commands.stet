@@ -26,6 +26,7 @@ pub type SyntaxError =
   | unknown_command(Text)
   | expected(usage: Text)
   | not_a_number(Text)
+  | no_unit
   | out_of_range
   | sweep_too_wide
 
@@ -35,13 +36,14 @@ pub fn SyntaxError.message(self) -> Text {
     :unknown_command(word) => "unknown command `{word}`"
     :expected(usage) => "expected `{usage}`"
     :not_a_number(word) => "`{word}` isn't a number"
+    :no_unit => "put `units mm`, `units cm` or `units in` first"
     :out_of_range => "a coordinate is more than 100 m from zero"
     :sweep_too_wide => "an arc can turn at most 360 degrees"
   }
 }
 
-// Returns none for a blank line or a comment.
-pub fn parse(line: [u8], unit: Unit) -> Command? {
+// Returns none for a blank line or a comment. `unit` is none if the input hasn't given one yet.
+pub fn parse(line: [u8], unit: Unit?) -> Command? {
   text = line.utf8() else fail SyntaxError.not_utf8
 
   // A name may have a # in it, as in "Guard #2", so this comes before comments are cut off.
@@ -62,28 +64,31 @@ pub fn parse(line: [u8], unit: Unit) -> Command? {
   }
 }
 
-fn parse_drawing(verb: Str, arguments: [Str], unit: Unit) -> Drawing {
+fn parse_drawing(verb: Str, arguments: [Str], unit: Unit?) -> Drawing {
   match verb {
     "move" => {
       [x, y] = arguments else fail SyntaxError.expected("move X Y")
-      :move(unit.point(x, y))
+      :move(parse_point(x, y, unit))
     }
     "line" => {
       [x, y] = arguments else fail SyntaxError.expected("line X Y")
-      :line(unit.point(x, y))
+      :line(parse_point(x, y, unit))
     }
     "curve" => {
       [x1, y1, x2, y2, x, y] = arguments else fail SyntaxError.expected("curve X1 Y1 X2 Y2 X Y")
-      :curve(unit.point(x1, y1), unit.point(x2, y2), unit.point(x, y))
+      :curve(parse_point(x1, y1, unit), parse_point(x2, y2, unit), parse_point(x, y, unit))
     }
     "arc" => {
       [x, y, degrees] = arguments else fail SyntaxError.expected("arc X Y DEGREES")
-      :arc(unit.point(x, y), Sweep.of(parse_number(degrees)) else fail SyntaxError.sweep_too_wide)
+      :arc(
+        parse_point(x, y, unit),
+        Sweep.of(parse_number(degrees)) else fail SyntaxError.sweep_too_wide,
+      )
     }
     "close" => if arguments.is_empty() { :close } else { fail SyntaxError.expected("close") }
     "grain" => {
       [x1, y1, x2, y2] = arguments else fail SyntaxError.expected("grain X1 Y1 X2 Y2")
-      :grain(unit.point(x1, y1), unit.point(x2, y2))
+      :grain(parse_point(x1, y1, unit), parse_point(x2, y2, unit))
     }
     else => fail SyntaxError.unknown_command(verb)
   }
@@ -91,9 +96,9 @@ fn parse_drawing(verb: Str, arguments: [Str], unit: Unit) -> Drawing {
 
 fn parse_number(word: Str) -> F64 { word.to_float() else fail SyntaxError.not_a_number(word) }
 
-fn Unit.point(self, x: Str, y: Str) -> Point {
-  nearest_point(parse_number(x) * @micrometers, parse_number(y) * @micrometers)
-    else fail SyntaxError.out_of_range
+fn parse_point(x: Str, y: Str, unit: Unit?) -> Point {
+  scale = unit?.micrometers else fail SyntaxError.no_unit
+  nearest_point(parse_number(x) * scale, parse_number(y) * scale) else fail SyntaxError.out_of_range
 }
 
 // Returns none if the point is out of range.

@@ -18,6 +18,15 @@ test "a coordinate may be up to 100 m from zero" {
   ) fails :out_of_range
 }
 
+test "every command with coordinates needs a unit, and no other does" {
+  expect parse(
+    each("move 0 0", "line 1 2", "curve 1 2 3 4 5 6", "arc 1 2 90", "grain 1 2 3 4"),
+    none,
+  ) fails :no_unit
+  expect parse(each("", "# move 0 0", "units cm", "piece A", "close", "end"), none) succeeds
+  expect parse("scale 2 2", none) fails :unknown_command("scale")
+}
+
 test "a malformed line says what was expected" {
   expect parse(each("line 1", "line 1 2 3"), :mm) fails :expected("line X Y")
   expect parse("arc 0 0 {each("360.1", "-361")}", :mm) fails :sweep_too_wide

@@ -47,6 +47,17 @@ test "a coordinate before the first `units` is a mistake" with scenarios {
   })
 }
 
+const tab_and_loop_pdf: [u8] = embed "golden/tab_and_loop.pdf"
+
+test "a unit may be given inside a piece, and lasts past its end" with scenarios {
+  with_tool(() => {
+    tab = "piece Tab\nunits cm\nmove 0 0\nline 10 0\nline 10 4\nclose\nend\n"
+    printed = run_command("", input: "{tab}piece Loop\nmove 0 0\nline 8 0\nline 8 2\nclose\nend\n")
+    expect printed.exit_code == 0 and printed.stderr == "1. Tab: 1 sheet\n2. Loop: 1 sheet\n"
+    expect printed.stdout.bytes == tab_and_loop_pdf
+  })
+}
+
 test "a name can't send escape codes to the terminal" with scenarios {
   with_tool(() => {
     expect run_command("", input: cuff.replace("Cuff", "\u{1b}[31m")).stderr

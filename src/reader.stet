@@ -15,7 +15,9 @@ pub table DrawingError | message: Str {
   short_grain          | "a grain arrow under 1 mm long shows no direction"
 }
 
-pub type Reader { unit: Unit = :mm, draft: Draft? = none }
+// There's no default unit. A file that relied on one would change size if it were joined after
+// another, since the input can't show where a file ends.
+pub type Reader { unit: Unit? = none, draft: Draft? = none }
 
 // A piece that's still being drawn.
 type Draft { piece: Piece, pen: Pen? = none }
