@@ -58,6 +58,26 @@ test "a unit may be given inside a piece, and lasts past its end" with scenarios
   })
 }
 
+const tab_and_pocket_pdf: [u8] = embed "golden/tab_and_pocket.pdf"
+
+test "files that were saved on Windows can be joined" with scenarios {
+  with_tool(() => {
+    tab = "\u{feff}units cm\r\npiece Tab\r\nmove 0 0\r\nline 10 0\r\nline 10 4\r\nclose\r\nend\r\n"
+    pocket = "\u{feff}\u{feff}units mm\r\npiece Pocket\r\n"
+      + "move 0 0\r\nline 150 0\r\nline 150 200\r\nline 0 200\r\nclose\r\nend\r\n"
+    printed = run_command("", input: tab + pocket)
+    expect printed.stderr == "1. Tab: 1 sheet\n2. Pocket: 1 sheet\n"
+    expect printed.exit_code == 0 and printed.stdout.bytes == tab_and_pocket_pdf
+  })
+}
+
+test "a byte-order mark in the middle of a line isn't ignored" with scenarios {
+  with_tool(() => {
+    expect run_command("", input: "units mm\npiece Tab\nmove 0 0\nline \u{feff}10 0\nend\n")
+      == CommandResult { exit_code: 1, stderr: "tile: line 4: `\u{feff}10` isn't a number\n" }
+  })
+}
+
 test "a name can't send escape codes to the terminal" with scenarios {
   with_tool(() => {
     expect run_command("", input: cuff.replace("Cuff", "\u{1b}[31m")).stderr
