@@ -10,6 +10,20 @@ test "comments and blank lines say nothing, but a name keeps its #" {
   expect parse("piece  Guard  #2 ", :mm) == :piece("Guard #2")
 }
 
+test "byte-order marks at the start of any line change nothing" {
+  line = each("", " ", "# note", "units cm", "piece Guard #2", "move 1 2", "  close", "end")
+  marks = "\u{feff}".repeat(each(1..=3))
+  expect parse(marks + line, :mm) == parse(line, :mm)
+}
+
+test "elsewhere, a byte-order mark is a character like any other" {
+  expect parse(each(" \u{feff}end", "\u{feff} \u{feff}end"), :mm) fails :unknown_command(
+    "\u{feff}end"
+  )
+  expect parse("end\u{feff}", :mm) fails :unknown_command("end\u{feff}")
+  expect parse("piece \u{feff}A", :mm) == :piece("\u{feff}A")
+}
+
 test "a coordinate may be up to 100 m from zero" {
   expect parse("move 100000 -100000", :mm) == :draw(:move(point(100_000_000, -100_000_000)))
   expect parse(

@@ -258,9 +258,12 @@ fn Tab.text(self) -> Text {
     + "{@units_at(:midway)}line 0 3\nclose\nend\n{@units_at(:below)}"
 }
 
-data PatternFile { first: Tab, second: Tab? }
+data PatternFile { first: Tab, second: Tab?, is_from_windows: Bool }
 
-fn PatternFile.text(self) -> Text { @first.text() + (@second?.text() else "") }
+fn PatternFile.text(self) -> Text {
+  text = @first.text() + (@second?.text() else "")
+  if @is_from_windows { "\u{feff}" + text.replace("\n", "\r\n") } else { text }
+}
 
 type PatternFiles = List<PatternFile> where 2 <= it.size <= 4
 
