@@ -44,6 +44,6 @@
   of 1 mm or more.
 - The first mistake stops the run. A piece with no `end` and input with no pieces are mistakes. If no
   piece was finished, nothing is written.
-- A byte-order mark is only allowed at the start of the input.
+- Byte-order marks at the start of any line are ignored. Elsewhere, one is a character like any other.
 - A PDF's index can't reach past 10 GB, which is some five million pages. A run stops there with
   exit 3, as it does on a full disk, and its PDF can't be opened.

@@ -44,7 +44,7 @@ pub fn SyntaxError.message(self) -> Text {
 
 // Returns none for a blank line or a comment. `unit` is none if the input hasn't given one yet.
 pub fn parse(line: [u8], unit: Unit?) -> Command? {
-  text = line.utf8() else fail SyntaxError.not_utf8
+  text = without_byte_order_marks(line.utf8() else fail SyntaxError.not_utf8)
 
   // A name may have a # in it, as in "Guard #2", so this comes before comments are cut off.
   all_words = text.words().list()
@@ -62,6 +62,14 @@ pub fn parse(line: [u8], unit: Unit?) -> Command? {
     ["end", ..] => fail SyntaxError.expected("end")
     [verb, ..] => :draw(parse_drawing(verb, words[1..], unit))
   }
+}
+
+// A file that's saved on Windows begins with a mark, so in joined files any line may. It has
+// several if the files just before it held nothing else.
+fn without_byte_order_marks(line: Str) -> Str {
+  var text = line
+  while text.strip_prefix("\u{feff}") is some(rest) { text = rest }
+  text
 }
 
 fn parse_drawing(verb: Str, arguments: [Str], unit: Unit?) -> Drawing {
