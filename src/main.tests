@@ -287,3 +287,31 @@ test "files that print alone print joined, with each piece at the same size" (fi
     if joined != "" { expect printed_outlines(joined) == expected }
   })
 }
+
+fn triangle(name: Str) -> Text {
+  "units in\npiece {name}\nmove 0 0\nline 5 0\nline 0 3\nclose\nend\n"
+}
+
+const yoke_pdf: [u8] = embed "golden/yoke.pdf"
+
+test "seam widths are spelled out on paper, and reported as they were typed" with scenarios {
+  with_tool(() => {
+    printed = run_command("", input: triangle("Yoke ⅝\u{2033} seams, 1⅛\u{2033} hem"))
+    expect printed.exit_code == 0
+      and printed.stderr == "1. Yoke ⅝\u{2033} seams, 1⅛\u{2033} hem: 1 sheet\n"
+    expect printed.stdout.count(`(1. Yoke 5/8" seams, 1 1/8" hem)`) == 2  // The map, and the sheet.
+    expect printed.stdout.bytes == yoke_pdf
+  })
+}
+
+const sash_pdf: [u8] = embed "golden/sash.pdf"
+
+test "a long name shrinks to fit once it's spelled out" with scenarios {
+  with_tool(() => {
+    name = "Łucja’s sash, 6\u{2032} long: tucks of ⅛ ⅜ ⅞, pleats of 2⅓ and ⅔, "
+      + "facing 1½\u{2033}, hem 10⅝\u{2033}"
+    printed = run_command("--paper a4", input: triangle(name))
+    expect printed.exit_code == 0 and printed.stderr == "1. {name}: 1 sheet\n"
+    expect printed.stdout.bytes == sash_pdf
+  })
+}
