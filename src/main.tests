@@ -315,3 +315,59 @@ test "a long name shrinks to fit once it's spelled out" with scenarios {
     expect printed.stdout.bytes == sash_pdf
   })
 }
+
+// Characters of a name, and what to type in their place to get the same pages.
+table Character | typed: Str | spelled: Str {
+  one_eighth    | "⅛"        | "1/8"
+  three_eighths | "⅜"        | "3/8"
+  five_eighths  | "⅝"        | "5/8"
+  seven_eighths | "⅞"        | "7/8"
+  one_third     | "⅓"        | "1/3"
+  two_thirds    | "⅔"        | "2/3"
+  inches        | "\u{2033}" | "\""
+  feet          | "\u{2032}" | "'"
+  zero          | "0"        | "0"
+  nine          | "9"        | "9"
+  quarter       | "¼"        | "¼"
+  half          | "½"        | "½"
+  three_fourths | "¾"        | "¾"
+  squared       | "²"        | "²"
+  letter        | "é"        | "é"
+  slash         | "/"        | "/"
+  space         | " "        | " "
+  one_fifth     | "⅕"        | "?"
+}
+
+fn Character.is_spelled_fraction(self) -> Bool { "⅛⅜⅝⅞⅓⅔".contains(@typed) }
+
+// Prints a piece of two sheets under this name, and again under its spelling.
+fn check_spelling(name: [Character]) {
+  var typed = "", spelled = ""
+  for i, character in name {
+    is_after_number = i > 0 and (name[i - 1] is :zero | :nine or name[i - 1].is_spelled_fraction())
+    if is_after_number and character.is_spelled_fraction() { spelled += " " }
+    typed += character.typed
+    spelled += character.spelled
+  }
+
+  drawing = "units cm\nmove 0 0\nline 40 0\nend\n"
+  printed = run_command("", input: "piece Hem {typed}\n{drawing}")
+  expect printed.exit_code == 0
+  expect printed.stdout == run_command("", input: "piece Hem {spelled}\n{drawing}").stdout
+
+  title = "1. Hem {typed}".words().list().join(" ")
+  expect printed.stderr == "{title}: 2 sheets\n"
+}
+
+test "a name gives the same pages as its spelling" (name: List<Character>) with scenarios {
+  with_tool(() => check_spelling(name))
+}
+
+test "so does one with every pair of those characters" with scenarios {
+  var name = List<Character>()
+  for first in Character.all {
+    for second in Character.all { name.extend([first, second]) }
+  }
+
+  with_tool(() => check_spelling(name))
+}
