@@ -13,8 +13,6 @@
   three or more separate groups of inked sheets another route may take fewer, so the same piece can
   take a sheet more if its lines are drawn in another order. An exact search would be too slow past
   a handful of groups.
-- **Do names need more than Latin-1?** Here other characters print as `?`, apart from Œ, œ, dashes
-  and curly quotes, so `⅝″ seams` becomes `?? seams`. More would take a font inside the PDF.
 - **Must a piece have a grain arrow?** Here it may have none, as felt and leather have no grain.
 
 ## Rules that must always hold
@@ -44,6 +42,8 @@
   of 1 mm or more.
 - The first mistake stops the run. A piece with no `end` and input with no pieces are mistakes. If no
   piece was finished, nothing is written.
+- A name's pages are exactly those of its spelling, and a long one shrinks to fit. Only 0 to 9 count
+  as digits before a fraction.
 - Byte-order marks at the start of any line are ignored. Elsewhere, one is a character like any other.
 - A PDF's index can't reach past 10 GB, which is some five million pages. A run stops there with
   exit 3, as it does on a full disk, and its PDF can't be opened.

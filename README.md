@@ -57,6 +57,16 @@ down, as SVG's does, have to be negated first, or they describe the mirror image
 There's no default unit, so a `units` line has to come before the first coordinate. It may stand
 before a piece or inside one.
 
+**In a name,** these characters print:
+- Those of ASCII and Latin-1, which has é, ñ, ß, °, ¼, ½ and ¾, apart from control characters.
+- Œ and œ, the curly quotes ‘ ’ “ ”, and the dashes – and —.
+- ⅛ ⅜ ⅝ ⅞ ⅓ ⅔, which are spelled 1/8, 3/8, 5/8, 7/8, 1/3 and 2/3. After a digit or another of these
+  six, a space comes first, so `1⅛` prints as `1 1/8`.
+- ″ and ′, which print as `"` and `'`.
+
+Any other character prints as `?`. The report on standard error keeps the name as it was typed, apart
+from control characters and extra spaces.
+
 **To print several files,** join them, as in `cat cloak.txt skirt.txt | tmp/tile`. If each prints
 alone and ends in a newline, they print together in any order, and every piece keeps its size. But
 the input can't show where one file ends. So a file with no `units` line, joined after another, takes

@@ -15,6 +15,7 @@ import ./piece { Piece }
 import ./reader { DrawingError, Reader }
 import ./shapes { Shape }
 import ./sheet_page
+import ./spelling
 import ./tiling
 
 // Splits full-size pattern pieces into printer pages, and writes a PDF to standard output.
@@ -78,9 +79,10 @@ fn Printer.print(edit self, piece: Piece) {
 
   @piece_count += 1
   title = "{@piece_count}. {printf.replace_control_chars(piece.name)}"
+  spelled = spelling.for_paper(title)
   best = tiling.fewest_sheets(piece, @window)
-  @write_page(map_page.draw(best, title, @paper))
-  for cell in best.in_reading_order() { @write_page(sheet_page.draw(best, cell, title, @paper)) }
+  @write_page(map_page.draw(best, spelled, @paper))
+  for cell in best.in_reading_order() { @write_page(sheet_page.draw(best, cell, spelled, @paper)) }
 
   io.print_error("{title}: {best.summary()}")
 }

@@ -356,7 +356,7 @@ fn check_spelling(name: [Character]) {
   expect printed.stdout == run_command("", input: "piece Hem {spelled}\n{drawing}").stdout
 
   title = "1. Hem {typed}".words().list().join(" ")
-  expect printed.stderr == "{title}: 2 sheets\n"
+  expect printed.stderr == "{title}: 2 sheets, turned 90 degrees\n"
 }
 
 test "a name gives the same pages as its spelling" (name: List<Character>) with scenarios {
