@@ -1,19 +1,8 @@
 # Notes
 
 ## Open questions about the spec
-- **Which formats?** The spec names none. The input is a small text language, and the output is one
-  PDF. A piece's pages are written as soon as the piece ends, but a viewer can only open a PDF once
-  all of it is there. A shop that wants paper while the stream still runs would need PostScript.
-- **When do sheets "connect"?** Here, when they share a side. A corner is too little to tape. A ring
-  of sheets around a blank middle counts as connected.
-- **Is a sheet blank if its only line is in the overlap,** where its neighbor has that line too?
-  Here it isn't, so it's printed. Skipping those would save about 3% of the paper, but the line
-  could then be hidden if it were on the lower sheet of a join.
-- **Must the blank sheets be the fewest possible?** Here each one that's printed is needed. But with
-  three or more separate groups of inked sheets another route may take fewer, so the same piece can
-  take a sheet more if its lines are drawn in another order. An exact search would be too slow past
-  a handful of groups.
-- **Must a piece have a grain arrow?** Here it may have none, as felt and leather have no grain.
+- **Should a space also follow a spelled fraction, if a digit comes next?** Here it doesn't, so `⅛2`
+  prints as `1/82`. Nor does one come after ¼, ½ or ¾, so `½⅛` prints as `½1/8`.
 
 ## Rules that must always hold
 1. My piece comes out at its true size, and never mirrored.
@@ -28,6 +17,12 @@
    too, and every piece has the size that it has alone.
 
 ## Other rules
+- The output is one PDF. A piece's pages are written as soon as it ends, but a viewer can only open
+  the PDF once all of it is there.
+- Sheets connect when they share a side, and a ring of them around a blank middle is connected.
+- A sheet whose only line is in its overlap is printed, though its neighbor has that line too.
+- Each blank sheet that's printed has to be needed, but they needn't be the fewest possible. So the
+  same piece can take a sheet more if its lines are drawn in another order.
 - The rotations are the multiples of 15 degrees from 0 to 165, counterclockwise. In a tie, upright
   beats turned, and centered beats offset.
 - Blank sheets that hold others together count toward "fewest". The map doesn't, and every piece has one.
@@ -38,12 +33,12 @@
   90 mm wide, so that the ruler and a neighbor's label fit side by side at the foot.
 - Coordinates are rounded to micrometers, and have to be within 100 m of zero, which keeps the exact
   arithmetic in 64 bits. An arc turns at most 360 degrees.
-- A piece needs at least one line, and its outline needn't be closed. It has at most one grain arrow,
-  of 1 mm or more.
+- A piece needs at least one line, and its outline needn't be closed. Its grain arrow is optional.
+  It has at most one, of 1 mm or more.
 - The first mistake stops the run. A piece with no `end` and input with no pieces are mistakes. If no
   piece was finished, nothing is written.
 - A name's pages are exactly those of its spelling, and a long one shrinks to fit. Only 0 to 9 count
   as digits before a fraction.
 - Byte-order marks at the start of any line are ignored. Elsewhere, one is a character like any other.
 - A PDF's index can't reach past 10 GB, which is some five million pages. A run stops there with
-  exit 3, as it does on a full disk, and its PDF can't be opened.
+  exit 3, as it does on a full disk, and its PDF can't be opened. That goes for joined files too.
