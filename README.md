@@ -74,8 +74,10 @@ that one's unit with no warning, and so do any coordinates above a file's first 
 
 ## What's proved, and what's tested
 
-The proofs run from a piece's straight lines to the shapes on its pages. These are proved, for every
-run that doesn't panic:
+Most of the proofs run from a piece's straight lines to the shapes on its pages. These are proved,
+for every run that doesn't panic:
+- The reader starts with no unit, and accepts no coordinate until it has one. Only a `units` command
+  sets or changes it.
 - No rotation scales or mirrors a piece, apart from rounding each coordinate to the nearest micrometer.
 - The grain line gets the same rotation as the outline. Its arrow is that line, and two more from its tip.
 - The chosen tiling is one of those that are tried, and none of them has fewer sheets. Each of its
@@ -95,8 +97,10 @@ run that doesn't panic:
   refused as a mistake.
 
 These are only tested:
-- Reading the options and the commands, which of them are refused, units, the shape of an arrowhead,
-  and following curves to about 0.02 mm.
+- The rest of reading the options and the commands: which of them are refused, byte-order marks, and
+  the size of each unit. Also the shape of an arrowhead, and following curves to about 0.02 mm.
+- That files which print alone also print joined, at the same sizes.
+- Which characters of a name print, and how they're spelled.
 - The angle of each rotation, and where each offset puts the piece.
 - The rest of a sheet: its ruler, frame, dashed lines and labels, and the crosses of its marks.
 - The assembly map.

@@ -44,6 +44,9 @@ pub fn SyntaxError.message(self) -> Text {
 
 // Returns none for a blank line or a comment. `unit` is none if the input hasn't given one yet.
 pub fn parse(line: [u8], unit: Unit?) -> Command? {
+  // Without a unit, no coordinate is accepted.
+  claim if unit is none and succeeds and result is some(:draw(drawing)) { drawing is :close }
+
   text = without_byte_order_marks(line.utf8() else fail SyntaxError.not_utf8)
 
   // A name may have a # in it, as in "Guard #2", so this comes before comments are cut off.

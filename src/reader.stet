@@ -25,7 +25,11 @@ type Draft { piece: Piece, pen: Pen? = none }
 // `start` is where the last `move` put the pen, which `close` goes back to.
 type Pen { start: Point, at: Point }
 
-pub fn Reader.new() -> Reader { Reader {} }
+pub fn Reader.new() -> Reader {
+  claim result.unit is none
+
+  Reader {}
+}
 
 // Returns the piece that this line ends, if it ends one.
 pub fn Reader.feed(edit self, line: [u8]) -> Piece? {
@@ -33,6 +37,14 @@ pub fn Reader.feed(edit self, line: [u8]) -> Piece? {
   claim if succeeds { (result is not none) == (commands.parse returned some(:end)) }
   claim if succeeds and result is some(ended) {
     old @draft is some(draft) and ended == draft.piece and @draft is none
+  }
+
+  // Each line is read in the latest unit, which nothing but a `units` line sets.
+  claim before commands.parse(_, unit) { unit == old @unit }
+  claim if last commands.parse returned command and command is some(:units(given)) {
+    @unit == given
+  } else {
+    @unit == old @unit
   }
 
   match try commands.parse(line, @unit) {
