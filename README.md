@@ -70,7 +70,9 @@ from control characters and extra spaces.
 **To print several files,** join them, as in `cat cloak.txt skirt.txt | tmp/tile`. If each prints
 alone and ends in a newline, they print together in any order, and every piece keeps its size. But
 the input can't show where one file ends. So a file with no `units` line, joined after another, takes
-that one's unit with no warning, and so do any coordinates above a file's first `units` line.
+that one's unit with no warning, and so do any coordinates above a file's first `units` line. If a
+file ends in a comment with no newline, that comment swallows the next file's first line, which may
+be its `units`.
 
 ## What's proved, and what's tested
 
