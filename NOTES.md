@@ -1,8 +1,10 @@
 # Notes
 
 ## Open questions about the spec
-- **Should a space also follow a spelled fraction, if a digit comes next?** Here it doesn't, so `⅛2`
-  prints as `1/82`. Nor does one come after ¼, ½ or ¾, so `½⅛` prints as `½1/8`.
+- **Is an `allowance` a mistake if another replaces it before any edge is drawn?** Here it isn't,
+  since an edge does follow it. The later one counts.
+- **Is a `line` of 1 mm or less back to the start a sliver?** Here it is, just as `close` would be.
+  The last short line of a curve is always an edge.
 
 ## Rules that must always hold
 1. My piece comes out at its true size, and never mirrored.
@@ -12,9 +14,16 @@
 5. The sheets of a piece can be taped into one whole, and a blank one is only printed if that needs it.
 6. Of the tilings that were tried, I get one with the fewest sheets.
 7. A piece's pages come out before the next piece is read: its map, and one for each sheet.
+   With `--plan`, its report does.
 8. I can trust the ruler, the dashed lines and the map when I assemble a piece.
 9. If each of several files prints alone and ends in a newline, then joined in any order they print
    too, and every piece has the size that it has alone.
+10. The cutting line is one closed line that never crosses itself. Measured square out from any point
+    of an edge, it leaves at least that edge's allowance, to within 0.1 mm.
+11. An allowance never moves or resizes what I drew, and no part of the cutting line, the stitching
+    line or a marking is lost from the sheets.
+12. A piece with no allowance above 0 gives the same pages as it did before there were allowances,
+    byte for byte.
 
 ## Other rules
 - The output is one PDF. A piece's pages are written as soon as it ends, but a viewer can only open
@@ -33,12 +42,19 @@
   90 mm wide, so that the ruler and a neighbor's label fit side by side at the foot.
 - Coordinates are rounded to micrometers, and have to be within 100 m of zero, which keeps the exact
   arithmetic in 64 bits. An arc turns at most 360 degrees.
-- A piece needs at least one line, and its outline needn't be closed. Its grain arrow is optional.
-  It has at most one, of 1 mm or more.
+- A piece needs at least one line. Without an allowance above 0, its outline needn't be closed. Its
+  grain arrow is optional. It has at most one, of 1 mm or more.
+- A width is rounded to micrometers too. A fraction is two whole numbers, so 1⅛ is written `9/8`.
+- Even `allowance 0` needs an edge of the stitching line after it, and a sliver isn't one.
+- A line of no length draws nothing, so it doesn't begin the stitching line.
+- Where there's a sliver, the stitching line's two ends may cross for as far as they run within 1 mm
+  of each other, as they do at a sharp point. It needs three edges besides the sliver.
+- The cutting line is in range if each of its coordinates is within 100 m of zero.
+- A marking may lie outside the cutting line. It's printed, but doesn't count toward the cut size.
 - The first mistake stops the run. A piece with no `end` and input with no pieces are mistakes. If no
   piece was finished, nothing is written.
 - A name's pages are exactly those of its spelling, and a long one shrinks to fit. Only 0 to 9 count
-  as digits before a fraction.
+  as digits before a fraction. No space follows one, so `⅛2` prints as `1/82`, and `½⅛` as `½1/8`.
 - Byte-order marks at the start of any line are ignored. Elsewhere, one is a character like any other.
 - A PDF's index can't reach past 10 GB, which is some five million pages. A run stops there with
   exit 3, as it does on a full disk, and its PDF can't be opened. That goes for joined files too.
