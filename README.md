@@ -19,6 +19,15 @@ With no file, it reads standard input. It reports each piece on standard error:
 | `--paper NAME` | letter | letter, legal, tabloid, a4 or a3 |
 | `--margin MM` | 6 | the edge that the printer can't reach, in whole millimeters |
 | `--overlap MM` | 10 | how far neighboring sheets overlap, in whole millimeters |
+| `--plan` | | writes no PDF, only the report |
+
+**To check before you print,** use `--plan`. As each piece ends, its report goes to standard output
+instead of standard error, with its cut size:
+
+    1. Pocket: 1 sheet; cut 180 x 255 mm
+
+That's the width and height of all its lines but the grain arrow, as drafted, before any turn. They're
+rounded to the nearest millimeter, halves up.
 
 It exits with 1 for a mistake in the pattern, with 2 for a bad option or input that can't be read,
 and with 3 if the output can't be written. After a mistake, the pieces before it still make a whole PDF.

@@ -1,7 +1,7 @@
 // tile [FILE]
 //
 // Reads pattern pieces, and writes each one's pages to a PDF on standard output as soon as the
-// piece ends. Only this module uses ports.
+// piece ends. With --plan, it writes each one's report there instead. Only this module uses ports.
 import cli
 import io
 import printf
@@ -24,6 +24,7 @@ data Options {
   paper: Paper = :letter,  // the paper in the printer
   margin: Margin = 6,      // the edge that the printer can't reach, in millimeters
   overlap: Overlap = 10,   // how far neighboring sheets overlap, in millimeters
+  plan: Bool,              // write no PDF, but each piece's report with its cut size
 }
 
 // No paper is a meter wide. `Paper.window` says what fits on the chosen one.
@@ -77,14 +78,25 @@ fn Printer.print(edit self, piece: Piece) {
 
   claim if fails { io.write_stdout failed or Document.add_page failed }
 
-  @piece_count += 1
-  title = "{@piece_count}. {printf.replace_control_chars(piece.name)}"
+  title = @next_title(piece)
   spelled = spelling.for_paper(title)
   best = tiling.fewest_sheets(piece, @window)
   @write_page(map_page.draw(best, spelled, @paper))
   for cell in best.in_reading_order() { @write_page(sheet_page.draw(best, cell, spelled, @paper)) }
 
   io.print_error("{title}: {best.summary()}")
+}
+
+// Reports what `print` would use, and how much fabric the piece takes.
+fn Printer.plan(edit self, piece: Piece) {
+  title = @next_title(piece)
+  (width, height) = piece.cut_size()
+  write("{title}: {tiling.fewest_sheets(piece, @window).summary()}; cut {width} x {height} mm\n")
+}
+
+fn Printer.next_title(edit self, piece: Piece) -> Text {
+  @piece_count += 1
+  "{@piece_count}. {printf.replace_control_chars(piece.name)}"
 }
 
 fn Printer.write_page(edit self, shapes: [Shape]) {
@@ -127,10 +139,17 @@ fn run(options: Options, window: Window) {
     after io.Reader.read_line returned some(_) { Reader.feed called }
   }
 
-  // No more is read until each piece that has ended has been printed.
+  // No more is read until each piece that has ended has been printed, or planned.
   claim before io.Reader.read_line {
-    after Reader.feed returned some(_) { Printer.print returned _ }
+    if options.plan {
+      after Reader.feed returned some(_) { Printer.plan returned _ }
+    } else {
+      after Reader.feed returned some(_) { Printer.print returned _ }
+    }
   }
+
+  // A plan has no pages, and a PDF has no report in it.
+  claim if options.plan { Document.add_page never called } else { Printer.plan never called }
 
   // What's printed is the piece that was just read, on the paper that was asked for.
   claim before Printer.print(used, piece) {
@@ -140,10 +159,16 @@ fn run(options: Options, window: Window) {
       and ended == piece
   }
 
-  claim never uses Stdout except [Printer.print, Printer.finish]
+  claim before Printer.plan(used, piece) {
+    used.window == window and last Reader.feed returned ended and ended == piece
+  }
+
+  claim never uses Stdout except [Printer.print, Printer.plan, Printer.finish]
 
   var printer = Printer { paper: options.paper, window, document: Document.new(options.paper) }
-  each_piece(options.file, piece => printer.print(piece)) catch failure {
+  each_piece(options.file, piece => {
+    if options.plan { printer.plan(piece) } else { printer.print(piece) }
+  }) catch failure {
     // The pieces before a mistake are whole, so they still make a PDF that can be printed.
     if failure is not :unwritable(_) { printer.finish() }
     fail failure

@@ -159,6 +159,52 @@ test "output that can't be written exits with 3" with scenarios {
   })
 }
 
+test "a plan is each piece's report and cut size, with no PDF" with scenarios {
+  with_tool(() => {
+    sash = "piece Sash ⅝\nmove 0 0\nline 700 0\nline 700 90\nmove 5 -10\nline 5 0\nend\n"
+    expect run_command("--plan", input: cuff + sash) == CommandResult {
+      exit_code: 0,
+      stdout: "1. Cuff: 1 sheet; cut 100 x 50 mm\n"
+        + "2. Sash ⅝: 3 sheets, turned 90 degrees; cut 700 x 100 mm\n",
+    }
+  })
+}
+
+test "a cut size rounds halves up, and leaves out the grain arrow" with scenarios {
+  with_tool(() => {
+    tab = "units mm\npiece Tab\nmove -10.5 -9\nline 0 11.499\ngrain 0 0 90 90\nend\n"
+    expect run_command("--plan", input: tab).stdout == "1. Tab: 1 sheet; cut 11 x 20 mm\n"
+  })
+}
+
+test "a piece's plan comes out before the next piece has been sent" with scenarios {
+  with_tool(() => {
+    process = start_command("--plan")
+    process.type_text(cuff)
+    expect becomes_true(1s, () => process.stdout() == "1. Cuff: 1 sheet; cut 100 x 50 mm\n")
+    process.close_input()
+    expect process.wait_for_exit(1s) == 0
+  })
+}
+
+test "a plan has the usual mistakes and exit codes" with scenarios {
+  with_tool(() => {
+    expect run_command("--plan", input: "{cuff}oops\n") == CommandResult {
+      exit_code: 1,
+      stdout: "1. Cuff: 1 sheet; cut 100 x 50 mm\n",
+      stderr: "tile: line 9: unknown command `oops`\n",
+    }
+
+    expect run_command("--plan")
+      == CommandResult { exit_code: 1, stderr: "tile: the input has no pieces\n" }
+    expect run_command("--plan x").exit_code == 2
+
+    process = start_command("--plan cuff.txt")
+    process.close_output()
+    expect process.wait_for_exit(1m) == 3
+  })
+}
+
 test "the PDF asks to be printed at full size, on one side" with scenarios {
   with_tool(() => {
     expect viewer.catalog(run_command("cuff.txt").stdout)

@@ -26,6 +26,16 @@ pub fn Piece.turned(self, turn: Turn) -> Piece {
   }
 }
 
+// Returns the outline's width and height, to the nearest millimeter, with halves rounded up.
+pub fn Piece.cut_size(self) -> (Int, Int) {
+  spec around = geometry.bounds(@outline)
+  claim -mm < 2 * (result.0 * mm - around.width()) <= mm
+  claim -mm < 2 * (result.1 * mm - around.height()) <= mm
+
+  area = geometry.bounds(@outline)
+  (divide_rounded(area.width(), mm), divide_rounded(area.height(), mm))
+}
+
 // Returns the grain arrow's shaft and the two sides of its head, or nothing if there's no grain.
 pub fn Piece.arrow(self) -> List<Segment> {
   claim result.size == if @grain is none { 0 } else { 3 }
