@@ -14,6 +14,11 @@ const instructions: List<Text> = [
   "the other's dashed line, and line up the marks.",
 ]
 
+const line_key: List<Text> = [
+  "Cut on the heavy solid line. The allowance is included.",
+  "Black dashes are the stitching line. Gray ones are for joins.",
+]
+
 // Shrinks the pattern by `factor`, and moves its point `from` to `to` on the paper.
 data Reduction { factor: Int, from: Point, to: Point }
 
@@ -35,13 +40,20 @@ pub fn draw(tiling: Tiling, title: Str, paper: Paper) -> List<Shape> {
   divide = frame.top - frame.height() / 5
   reduction = Reduction.to_fit(tiling.grid.area(), Rect { ..frame, top: divide })
 
-  var page = heading(Rect { ..frame, bottom: divide }, title, [
+  var facts: List<Text> = [
     "Assembly map at 1:{reduction.factor}. Don't cut from this page.",
     tiling.summary(),
-  ])
+  ]
+  if not tiling.piece.stitching.is_empty() { facts += line_key }
+
+  var page = heading(Rect { ..frame, bottom: divide }, title, facts)
   for cell in tiling.in_reading_order() { page += draw_sheet(tiling, cell, reduction) }
-  page
-    + [reduction.draw(:grain, tiling.piece.arrow()), reduction.draw(:outline, tiling.piece.outline)]
+  page + [
+    reduction.draw(:grain, tiling.piece.arrow()),
+    reduction.draw(:marking, tiling.piece.markings),
+    reduction.draw(:stitching, tiling.piece.stitching),
+    reduction.draw(:outline, tiling.piece.outline),
+  ]
 }
 
 fn heading(room: Rect, title: Str, facts: [Text]) -> List<Shape> {

@@ -34,3 +34,10 @@ test "the map stays within the margins" (scribble: Scribble, placement: Placemen
     }
   }
 }
+
+test "the map says which line to cut, if there's a stitching line" {
+  plain = rectangle(100, 100)
+  piece = each(plain, Piece { ..plain, stitching: rectangle(90, 90).outline })
+  labels = texts(draw(Tiling.new(piece, a4_window, Placement {}), "", :a4))
+  expect labels.any(text => text.starts_with("Cut on the heavy solid line.")) == (piece != plain)
+}

@@ -33,7 +33,7 @@ fn level(gray: Gray) -> Text { Level.units(gray).text().without_trailing_zeros()
 fn pair(at: Point) -> Text { "{length(at.x)} {length(at.y)}" }
 
 fn select(pen: Pen) -> Text {
-  "{length(pen.width)} w {level(pen.gray)} G [{if pen.is_dashed { "2 2" } else { "" }}] 0 d\n"
+  "{length(pen.width)} w {level(pen.gray)} G [{pen.dashes}] 0 d\n"
 }
 
 fn path(lines: [Segment]) -> Text {

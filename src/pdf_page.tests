@@ -17,3 +17,9 @@ test "a name can't break out of its string" {
   expect escaped(`a) Tj \(`) == `a\051 Tj \134\050`
   expect escaped("Fée’s 袖\u{1b}") == `F\351e\222s ??`
 }
+
+test "the stitching line is black and dashed unlike a guide, and a marking is solid" {
+  expect select(:stitching) == "0.4 w 0 G [5 1.5] 0 d\n"
+  expect select(:guide) == "0.2 w 0.6 G [2 2] 0 d\n"
+  expect select(:marking) == "0.4 w 0 G [] 0 d\n"
+}

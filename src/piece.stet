@@ -2,18 +2,24 @@
 import ./geometry { Segment, divide_rounded, mm, point, segment }
 import ./turn { Turn }
 
-pub data Piece { name: Text, outline: List<Segment>, grain: Segment? = none }
+// With an allowance, the outline is the cutting line, and what was drawn is the stitching line and
+// the markings. Without one, all that was drawn is the outline.
+pub data Piece {
+  name: Text,
+  outline: List<Segment>,
+  stitching: List<Segment> = [],
+  markings: List<Segment> = [],
+  grain: Segment? = none,
+}
 
 // How far an arrowhead reaches back from its tip. It reaches a third as far to each side.
 const arrowhead_length = 12 * mm
 
 pub fn Piece.turned(self, turn: Turn) -> Piece {
-  // The outline and the grain arrow get the same turn.
-  claim result.outline.size == @outline.size
-  claim every i, line in @outline {
-    result.outline[i].from == turn.point(line.from) and result.outline[i].to == turn.point(line.to)
-  }
-
+  // All the lines and the grain arrow get the same turn.
+  claim is_turned(result.outline, @outline, turn)
+  claim is_turned(result.stitching, @stitching, turn)
+  claim is_turned(result.markings, @markings, turn)
   claim (result.grain is none) == (@grain is none)
   claim if @grain is some(drawn) and result.grain is some(turned) {
     turned.from == turn.point(drawn.from) and turned.to == turn.point(drawn.to)
@@ -22,7 +28,15 @@ pub fn Piece.turned(self, turn: Turn) -> Piece {
   Piece {
     name: @name,
     outline: @outline.map(line => turn.segment(line)),
+    stitching: @stitching.map(line => turn.segment(line)),
+    markings: @markings.map(line => turn.segment(line)),
     grain: @grain.map(line => turn.segment(line)),
+  }
+}
+
+spec fn is_turned(turned: [Segment], lines: [Segment], turn: Turn) -> Bool {
+  turned.size == lines.size and every i, line in lines {
+    turned[i].from == turn.point(line.from) and turned[i].to == turn.point(line.to)
   }
 }
 
@@ -60,10 +74,13 @@ fn barb(shaft: Segment, side: Int) -> Segment {
 // Returns every line that has to be printed.
 pub fn Piece.ink(self) -> List<Segment> {
   claim every line in @outline { result.has(line) }
+  claim every line in @stitching { result.has(line) }
+  claim every line in @markings { result.has(line) }
   claim if @grain is some(shaft) { result.has(shaft) }
   claim every line: Segment {
-    result.has(line) == (@outline.has(line) or @arrow().has(line))
+    result.has(line)
+      == (@outline.has(line) or @stitching.has(line) or @markings.has(line) or @arrow().has(line))
   }
 
-  @outline + @arrow()
+  @outline + @stitching + @markings + @arrow()
 }

@@ -4,12 +4,15 @@ import ./geometry { Point, Rect, Segment }
 // A percentage, where 0 is black and 100 is white.
 pub type Gray = Int where 0 <= it <= 100
 
-pub table Pen | width: Int | gray: Gray | is_dashed: Bool {
-  outline     | 600        | 0          | false
-  grain       | 300        | 0          | false
-  mark        | 200        | 0          | false
-  frame       | 200        | 50         | false
-  guide       | 200        | 60         | true
+// `dashes` is the length of a dash and then of a gap, in millimeters. A solid line has none.
+pub table Pen | width: Int | gray: Gray | dashes: Str {
+  outline     | 600        | 0          | ""
+  stitching   | 400        | 0          | "5 1.5"
+  marking     | 400        | 0          | ""
+  grain       | 300        | 0          | ""
+  mark        | 200        | 0          | ""
+  frame       | 200        | 50         | ""
+  guide       | 200        | 60         | "2 2"
 }
 
 pub type Shape =

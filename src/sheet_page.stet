@@ -101,6 +101,8 @@ pub fn draw(tiling: Tiling, cell: Cell, title: Str, paper: Paper) -> List<Shape>
   // The page has its sheet's lines and marks, all moved alike, and neither scaled nor mirrored.
   spec sheet = View.new(tiling.grid, cell, paper)
   claim sheet.is_traced(result, :outline, tiling.piece.outline)
+  claim sheet.is_traced(result, :stitching, tiling.piece.stitching)
+  claim sheet.is_traced(result, :marking, tiling.piece.markings)
   claim sheet.is_traced(result, :grain, tiling.piece.arrow())
   claim sheet.is_marked(result, marks.on_sheet(tiling.grid, tiling.sheets.cells, cell))
 
@@ -108,7 +110,12 @@ pub fn draw(tiling: Tiling, cell: Cell, title: Str, paper: Paper) -> List<Shape>
   view = View.new(grid, cell, paper)
   background(tiling, cell, title, view)
     + draw_marks(view, marks.on_sheet(grid, tiling.sheets.cells, cell), grid.columns.overlap)
-    + [view.draw(:grain, tiling.piece.arrow()), view.draw(:outline, tiling.piece.outline)]
+    + [
+      view.draw(:grain, tiling.piece.arrow()),
+      view.draw(:marking, tiling.piece.markings),
+      view.draw(:stitching, tiling.piece.stitching),
+      view.draw(:outline, tiling.piece.outline),
+    ]
 }
 
 // Whether none of the shapes could be taken for a line of the pattern, or for a joining mark.

@@ -19,6 +19,8 @@ pub type Tiling {
 }
   // Only blank sheets are skipped, and nothing falls outside the grid.
   claim every line in @piece.outline { prints_all_of(line, @grid, @sheets) }
+  claim every line in @piece.stitching { prints_all_of(line, @grid, @sheets) }
+  claim every line in @piece.markings { prints_all_of(line, @grid, @sheets) }
   claim if @piece.grain is some(shaft) { prints_all_of(shaft, @grid, @sheets) }
   claim every cell in @inked { @sheets.cells.has(cell) }
   claim every cell in @sheets.cells { @grid.has(cell) }
@@ -37,7 +39,7 @@ pub fn Tiling.new(piece: Piece, window: Window, placement: Placement) -> Tiling 
   claim result.turn == placement.turn and result.piece == piece.turned(placement.turn)
   claim result.grid.is_made_of(window)
 
-  // A sheet is inked just if the outline or the arrow is on it.
+  // A sheet is inked just if one of the piece's lines or its arrow is on it.
   claim every cell: Cell {
     result.inked.has(cell) == any line in result.piece.ink() { result.grid.is_on(line, cell) }
   }

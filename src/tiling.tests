@@ -38,3 +38,16 @@ test "every printed sheet is in the grid" (scribble: Scribble, placement: Placem
   tiling = Tiling.new(scribbled(scribble), a4_window, placement)
   expect tiling.sheets.cells.all(cell => tiling.grid.has(cell))
 }
+
+test "sheets are chosen as if every kind of line were part of the outline" (
+  cutting: Scribble,
+  sewn: Scribble,
+  marked: Scribble,
+  placement: Placement,
+) {
+  (stitching, markings) = (scribbled(sewn).outline, scribbled(marked).outline)
+  piece = Piece { ..scribbled(cutting), stitching, markings }
+  by_hand = Piece { name: "Sample", outline: piece.outline + stitching + markings }
+  expect Tiling.new(piece, a4_window, placement).in_reading_order()
+    == Tiling.new(by_hand, a4_window, placement).in_reading_order()
+}
