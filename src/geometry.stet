@@ -13,7 +13,54 @@ pub fn point(x: Int, y: Int) -> Point { Point { x, y } }
 
 pub fn Point.moved(self, dx: Int, dy: Int) -> Point { point(@x + dx, @y + dy) }
 
+pub fn Point.is_near(self, other: Point, distance: Int) -> Bool {
+  apart = segment(self, other)
+  apart.dot(apart) <= distance * distance
+}
+
 pub fn segment(from: Point, to: Point) -> Segment { Segment { from, to } }
+
+// Joins each corner to the next, and the last to the first.
+pub fn closed_line(corners: [Point]) -> List<Segment> {
+  List.filled_by(corners.size, i => segment(corners[i], corners[(i + 1) % corners.size]))
+}
+
+pub fn Segment.reversed(self) -> Segment { segment(@to, @from) }
+
+// It's positive if `other` heads to the left of this line's heading, and 0 if they're parallel.
+pub fn Segment.cross(self, other: Segment) -> Int {
+  (@to.x - @from.x) * (other.to.y - other.from.y) - (@to.y - @from.y) * (other.to.x - other.from.x)
+}
+
+// It's positive if the two headings are less than a right angle apart.
+pub fn Segment.dot(self, other: Segment) -> Int {
+  (@to.x - @from.x) * (other.to.x - other.from.x) + (@to.y - @from.y) * (other.to.y - other.from.y)
+}
+
+// It's positive for a point on the line's left, and 0 for one that's in line with it.
+pub fn Segment.side_of(self, at: Point) -> Int { @cross(segment(@from, at)) }
+
+// Whether some point of the line is within `distance` of `at`.
+pub fn Segment.is_near(self, at: Point, distance: Int) -> Bool {
+  along = @dot(segment(@from, at))
+  if along <= 0 { return @from.is_near(at, distance) }
+  if along >= @dot(self) { return @to.is_near(at, distance) }
+  aside = i128(@side_of(at))
+  aside * aside <= i128(distance * distance) * @dot(self)
+}
+
+// Whether the lines cross, or come within `distance` of each other.
+pub fn Segment.meets(self, other: Segment, distance: Int) -> Bool {
+  (@separates(other.from, other.to) and other.separates(@from, @to))
+    or @is_near(other.from, distance)
+    or @is_near(other.to, distance)
+    or other.is_near(@from, distance)
+    or other.is_near(@to, distance)
+}
+
+fn Segment.separates(self, a: Point, b: Point) -> Bool {
+  @side_of(a).sign() * @side_of(b).sign() < 0
+}
 
 // Rounds down.
 pub fn Segment.length(self) -> Int {
@@ -43,7 +90,11 @@ pub fn Rect.edges(self) -> List<Segment> {
   List.filled_by(4, i => segment(corners[i], corners[(i + 1) % 4]))
 }
 
-fn Rect.union(self, other: Rect) -> Rect {
+pub fn Rect.grown(self, by: Int) -> Rect {
+  Rect { left: @left - by, bottom: @bottom - by, right: @right + by, top: @top + by }
+}
+
+pub fn Rect.union(self, other: Rect) -> Rect {
   Rect {
     left: min(@left, other.left),
     bottom: min(@bottom, other.bottom),

@@ -28,6 +28,12 @@ pub fn scribbled(scribble: Scribble) -> Piece {
   Piece { name: "Sample", outline: scribble.map(((a, b)) => segment(a.point(), b.point())) }
 }
 
+// A generated place on a grid so small that lines often overlap, or meet at one point.
+pub data Peg { x: Hole, y: Hole }
+pub type Hole = Int where 0 <= it <= 6
+
+pub fn Peg.point(self, pitch: Int) -> Point { point(@x * pitch, @y * pitch) }
+
 pub fn texts(page: [Shape]) -> List<Text> {
   page.filter_map(shape => if shape is :label(label) { label.text } else { none })
 }
