@@ -12,6 +12,14 @@ pub fn polygon(corners: [(Int, Int)]) -> Piece {
   Piece { name: "Sample", outline }
 }
 
+// Joins each point to the next, and leaves the line open.
+pub fn run_through(corners: [(F64, F64)]) -> List<Segment> {
+  points = corners.map(((x, y)) => point(micrometers(x), micrometers(y)))
+  List.filled_by(points.size - 1, i => segment(points[i], points[i + 1]))
+}
+
+fn micrometers(length: F64) -> Int { (length * 1000.0).round().to_int() else panic("it's finite") }
+
 pub fn rectangle(width: Int, height: Int) -> Piece {
   polygon([(0, 0), (width, 0), (width, height), (0, height)])
 }
