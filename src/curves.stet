@@ -9,7 +9,7 @@ const tolerance = 20.0
 // An angle in degrees, which is counterclockwise if it's positive.
 pub type Sweep = F64 where -360.0 <= it <= 360.0
 
-fn vector(at: Point) -> Vec2<F64> { vec2(F64(at.x), F64(at.y)) }
+pub fn vector(at: Point) -> Vec2<F64> { vec2(F64(at.x), F64(at.y)) }
 
 // Follows a curve from t = 0 to 1. `bend` is the most that its second derivative can be, so a chord
 // over 1/n of it strays by at most bend / 8n².

@@ -1,0 +1,133 @@
+// Draws the cutting line around a stitching line. Each edge has a band on its outside, and one line
+// is led along all the bands' outer sides and around the corners between them. That line has loops
+// wherever bands overlap, so the cutting line is its outer boundary.
+import math { tau }
+import vectors { Vec2, vec2 }
+import ./boundary
+import ./curves { vector }
+import ./geometry { Point, Segment, closed_line, segment }
+import ./stitching
+
+// An edge of the stitching line, and its allowance.
+pub data Edge { line: Segment, width: Int }
+
+// A band that's this many micrometers past a place counts as ending at it. Otherwise, rounding
+// could open a crack between two bands that only just overlap.
+const slack = 2.0
+
+// The edges have to be closed, and mustn't meet themselves, as the module stitching judges.
+pub fn cutting_line(drawn: [Edge]) -> List<Segment> {
+  edges = counterclockwise(drawn)
+  last = edges.size - 1
+  var path = List<Point>(), turned = 0.0
+  for i in 0..last {
+    (line, next) = (edges[i].line, edges[i + 1].line)
+    angle = F64(line.cross(next)).atan2(F64(line.dot(next)))
+    path += Corner(edges[i], edges[i + 1], angle).path()
+    turned += angle
+  }
+
+  // Across a sliver, the two edges' headings can't tell a blunt point from the end of a slit. But
+  // all the corners together make one full turn.
+  closing = Corner(edges[last], edges[0], tau - turned)
+
+  // An end that overshoots can stick out of that path, along with its band.
+  ends = [closing.before, closing.after].map(end => {
+    segment(closing.place(end.base), closing.place(end.outer))
+  })
+
+  boundary.outer(closed_line(path + closing.path()) + ends + closed_line(corners_of(edges)))
+}
+
+fn counterclockwise(edges: [Edge]) -> List<Edge> {
+  if not stitching.is_clockwise(edges.map(edge => edge.line)) { return copy edges }
+  edges.reversed().map(edge => Edge { ..edge, line: edge.line.reversed() })
+}
+
+fn corners_of(edges: [Edge]) -> List<Point> {
+  edges.map(edge => edge.line.from) + [edges[edges.size - 1].line.to]
+}
+
+// One end of a band. It runs from `base` on the stitching line to `outer`, and `heading` is the
+// unit vector that the band would be extended along.
+data BandEnd { base: Vec2<F64>, outer: Vec2<F64>, heading: Vec2<F64> }
+
+fn BandEnd.extended(self, by: F64) -> Vec2<F64> { @outer + @heading * by }
+
+// The two bands' ends are measured from `origin`, which keeps them precise far from zero. Their
+// bases are the same, except at a sliver.
+data Corner { origin: Point, before: BandEnd, after: BandEnd, is_outward: Bool, reach: F64 }
+
+// `angle` is how far the stitching line turns to the left there.
+fn Corner.new(before: Edge, after: Edge, angle: F64) -> Corner {
+  (arriving, leaving) = (heading(before.line), heading(after.line))
+  base = vector(after.line.from) - vector(before.line.to)
+  Corner {
+    origin: before.line.to,
+    before: BandEnd {
+      base: vec2(0.0, 0.0),
+      outer: right_of(arriving) * F64(before.width),
+      heading: arriving,
+    },
+    after: BandEnd { base, outer: base + right_of(leaving) * F64(after.width), heading: -leaving },
+    is_outward: angle > 0.0,
+    reach: F64(2 * max(before.width, after.width)),
+  }
+}
+
+fn heading(line: Segment) -> Vec2<F64> {
+  (vector(line.to) - vector(line.from)).normalize() else panic("an edge has a length")
+}
+
+fn right_of(ahead: Vec2<F64>) -> Vec2<F64> { vec2(ahead.y, -ahead.x) }
+
+fn Corner.place(self, at: Vec2<F64>) -> Point { @origin.moved(rounded(at.x), rounded(at.y)) }
+
+fn rounded(length: F64) -> Int { length.round().to_int() else panic("a corner is finite") }
+
+// Leads from one band's outer side to the next's. Where they overlap, it goes in to the stitching
+// line and out again, along both their ends.
+fn Corner.path(self) -> List<Point> {
+  overlap: List<Vec2<F64>> = [@before.outer, @before.base, @after.base, @after.outer]
+  (@extension() else @step() else overlap).map(at => @place(at))
+}
+
+// At an outward corner, both outer sides are extended until they meet, or as far as they may reach.
+// Returns none if extending can't make them meet.
+fn Corner.extension(self) -> List<Vec2<F64>>? {
+  if not @is_outward { return none }
+
+  closing_in = @after.heading.cross(@before.heading)
+  if closing_in <= 0.0 {
+    if @before.heading.dot(@after.heading) <= 0.0 { return none }
+    return [@before.extended(@reach), @after.extended(@reach)]  // They run on side by side.
+  }
+
+  apart = @after.outer - @before.outer
+  first = @after.heading.cross(apart) / closing_in
+  second = @before.heading.cross(apart) / closing_in
+  if min(first, second) < -slack { return none }
+  if max(first, second) <= @reach { return [@before.extended(first)] }
+  [@before.extended(min(first, @reach)), @after.extended(min(second, @reach))]
+}
+
+// The band that stands further out ends square, and the other runs up to it. Returns none if it's
+// there already.
+fn Corner.step(self) -> List<Vec2<F64>>? {
+  outward = right_of(@before.heading - @after.heading)
+  if (@before.outer - @after.outer).dot(outward) >= 0.0 {
+    [@before.outer, try @run_up(@after, @before)]
+  } else {
+    [try @run_up(@before, @after), @after.outer]
+  }
+}
+
+fn Corner.run_up(self, narrower: BandEnd, wider: BandEnd) -> Vec2<F64>? {
+  facing = -narrower.heading.dot(wider.heading)
+  if facing <= 0.0 { return none }
+
+  // At an inward corner, there's only ever a sliver to get across.
+  limit = 2.0 * @after.base.length() + if @is_outward { @reach } else { 0.0 }
+  distance = (narrower.outer - wider.base).dot(wider.heading) / facing
+  if -slack <= distance <= limit + slack { narrower.extended(distance) } else { none }
+}
