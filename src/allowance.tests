@@ -1,5 +1,9 @@
-import ./geometry { mm }
+import random
+import ./geometry { mm, point }
+import ./ruling { Band }
 import ./samples { polygon, run_through }
+import ./survey { holds, lines_of, places_on }
+import ./turn { Turn }
 
 fn with_widths(lines: [Segment], widths: [Int]) -> List<Edge> {
   List.filled_by(lines.size, i => Edge { line: lines[i], width: widths[i % widths.size] * mm })
@@ -86,4 +90,87 @@ test "a sliver across the end of a strip is a point, and one across the end of a
   ])
   around = cutting_line(either_way(with_widths(slit, [10, 10, 10, 0, 10, 10, 10])))
   expect geometry.bounds(around).bottom == 0
+}
+
+// Returns a random shape with slits, spikes and tight curves, which may still touch itself. Its
+// corners start on a grid, and its widths often fit that grid, so that bands often just meet.
+fn random_edges(edit rng: random.Rng) -> List<Edge> {
+  pitch = [mm / 5, 2 * mm, 10 * mm, 10 * mm, 70 * mm][rng.below(5)]
+  var corners = List<Point>()
+  for _ in 0..3 + rng.below(10) {
+    corners.push_unique(point(rng.below(9) * pitch, rng.below(9) * pitch))
+  }
+
+  untangle(edit corners)
+  for _ in 0..[0, 0, 1, 2][rng.below(4)] {
+    corners =
+      closed_line(corners).flat_map(line => [quarter_along(line), quarter_along(line.reversed())])
+  }
+
+  turn = Turn.all[rng.below(Turn.all.size)]
+  var edges = List<Edge>(), width = 10 * mm
+  for line in closed_line(corners.map(corner => turn.point(corner))) {
+    if rng.below(3) == 0 {
+      width = [0, 1, 5 * mm, 10 * mm, 10 * mm + 1, rng.below(40 * mm), 300 * mm][rng.below(7)]
+    }
+
+    if line.from != line.to { edges.push(Edge { line, width }) }
+  }
+
+  edges
+}
+
+// Swaps the ends of any two sides that cross, which shortens the shape, until none do.
+fn untangle(edit corners: List<Point>) {
+  for _ in 0..corners.size {
+    for i in 1..corners.size {
+      for j in i + 1..corners.size {
+        (a, b, c, d) = (corners[i - 1], corners[i], corners[j], corners[(j + 1) % corners.size])
+        if segment(a, b).meets(segment(c, d), 0) { corners[i..j + 1].reverse() }
+      }
+    }
+  }
+}
+
+fn quarter_along(line: Segment) -> Point {
+  point((3 * line.from.x + line.to.x) / 4, (3 * line.from.y + line.to.y) / 4)
+}
+
+fn bands_of(edges: [Edge]) -> List<Band> {
+  ruling.bands(lines_of(edges.map(edge => edge.line)), edges.map(edge => F64(edge.width) / 1000.0))
+}
+
+test "the cutting line is the one that would be ruled by hand" (seed: u64) {
+  var rng = random.new(seed)
+  edges = random_edges(edit rng)
+  if stitching.meets_itself(edges.map(edge => edge.line)) { return }
+
+  ruling.check_cutting_line(lines_of(cutting_line(edges)), bands_of(edges))
+}
+
+test "so is that of a needle, whose corners are all but in line" {
+  needle = closed_line([point(198_345, 494_832), point(198_416, 593_827), point(198_132, 197_848)])
+  edges = either_way(with_widths(needle, [10]))
+  ruling.check_cutting_line(lines_of(cutting_line(edges)), bands_of(edges))
+}
+
+test "with any sliver, the cutting line is simple, leaves each allowance and doesn't stray" (
+  seed: u64,
+) {
+  var rng = random.new(seed), edges = random_edges(edit rng)
+  if stitching.meets_itself(edges.map(edge => edge.line)) { return }
+
+  edit last = edges[edges.size - 1].line
+  slip = [2, 30, 700][rng.below(3)]
+  last.to = last.to.moved(rng.below(2 * slip) - slip, rng.below(2 * slip) - slip)
+  if last.from == last.to or stitching.meets_itself(edges.map(edge => edge.line)) { return }
+
+  (around, bands) = (lines_of(cutting_line(edges)), bands_of(edges))
+  survey.check_simple(around)
+  expect bands.all(band => places_on(band.shape()).all(at => holds(around, at, 0.05)))
+
+  // A point's tip is the square root of 5 widths from its edge, at most.
+  expect places_on(around).all(at => {
+    bands.any(band => band.edge.distance_to(at) <= 2.24 * band.width + 2.0)
+  })
 }
