@@ -26,8 +26,8 @@ instead of standard error, with its cut size:
 
     1. Pocket: 1 sheet; cut 180 x 255 mm
 
-That's the width and height of all its lines but the grain arrow, as drafted, before any turn. They're
-rounded to the nearest millimeter, halves up.
+That's the cutting line's width and height as drafted, before any turn, to the nearest millimeter,
+halves up. With no allowance, it measures all lines but the grain arrow.
 
 It exits with 1 for a mistake in the pattern, with 2 for a bad option or input that can't be read,
 and with 3 if the output can't be written. After a mistake, the pieces before it still make a whole PDF.
@@ -61,10 +61,11 @@ down, as SVG's does, have to be negated first, or they describe the mirror image
 | `arc X Y DEGREES` | swings around the center X Y, counterclockwise if DEGREES is positive |
 | `close` | draws a line back to the last `move` |
 | `grain X1 Y1 X2 Y2` | the grain arrow, from its tail to its tip |
+| `allowance W` | the seam or hem allowance of the edges that are drawn after it |
 | `# …` | a comment, except within a name |
 
-There's no default unit, so a `units` line has to come before the first coordinate. It may stand
-before a piece or inside one.
+There's no default unit, so a `units` line has to come before the first coordinate or allowance.
+It may stand before a piece or inside one.
 
 **In a name,** these characters print:
 - Those of ASCII and Latin-1, which has é, ñ, ß, °, ¼, ½ and ¾, apart from control characters.
@@ -82,6 +83,45 @@ the input can't show where one file ends. So a file with no `units` line, joined
 that one's unit with no warning, and so do any coordinates above a file's first `units` line. If a
 file ends in a comment with no newline, that comment swallows the next file's first line, which may
 be its `units`.
+
+## Seam and hem allowances
+
+Draft on the stitching line, and `allowance` draws the cutting line around it:
+
+    units mm
+    piece Pocket
+    allowance 15
+    move 0 0
+    line 150 0
+    line 150 200
+    allowance 40            # the hem
+    line 0 200
+    allowance 15
+    close
+    end
+
+A width lasts until the next `allowance` or `end`. It's in the current unit, as a number or a fraction
+such as `5/8`, from 0 to 300 mm. Every piece starts at 0, which also suits a fold.
+
+The piece's first run of lines, up to the next `move`, is its **stitching line**, drawn in either
+direction. Later runs are **markings**, such as darts, and get no allowance. **So holes get none.**
+Each `allowance` needs an edge of the stitching line after it.
+
+If any edge has an allowance above 0, the stitching line has to end within 1 mm of its start, and
+mustn't cross or touch itself. With or without `close`, such a sliver counts as a corner, and not as an
+edge or a crossing. The cutting line has to stay within 100 m of zero.
+
+Each edge gets a band of its width on the outside, and a curve counts as the short straight lines
+that print for it. The **cutting line** is the outer boundary of the piece, its bands and their corners:
+- At an outward corner, the bands' outer sides are extended until they meet, but by no more than twice
+  the wider allowance. If that stops them short, a straight line joins them.
+- Where they can't meet, as when the width changes along a straight edge, the wider band ends square,
+  and the narrower runs up to it.
+- Inward corners and tight curves leave no loops, and a slit that's narrower than its bands is filled.
+
+On the sheets and the map, **cut on the heavy line.** The stitching line has long black dashes, and
+the joining guides have short gray ones. Markings are thinner solid lines. In a piece with no allowance
+above 0, every line that you drew is heavy.
 
 ## What's proved, and what's tested
 

@@ -5,6 +5,8 @@ import ./geometry { Point, mm, point }
 // Clipping multiplies lengths together, and this range keeps its products within an Int.
 pub const max_coordinate = 100_000 * mm
 
+const max_allowance = 300 * mm
+
 pub table Unit | micrometers: F64 {
   mm           | 1000.0
   cm           | 10000.0
@@ -20,6 +22,7 @@ pub type Drawing =
   | arc(center: Point, sweep: Sweep)
   | close
   | grain(tail: Point, tip: Point)
+  | allowance(width: Int)
 
 pub type SyntaxError =
   | not_utf8
@@ -29,6 +32,7 @@ pub type SyntaxError =
   | no_unit
   | out_of_range
   | sweep_too_wide
+  | bad_width(Text)
 
 pub fn SyntaxError.message(self) -> Text {
   match self {
@@ -39,12 +43,13 @@ pub fn SyntaxError.message(self) -> Text {
     :no_unit => "put `units mm`, `units cm` or `units in` first"
     :out_of_range => "a coordinate is more than 100 m from zero"
     :sweep_too_wide => "an arc can turn at most 360 degrees"
+    :bad_width(word) => "`{word}` isn't a number or a fraction from 0 to 300 mm"
   }
 }
 
 // Returns none for a blank line or a comment. `unit` is none if the input hasn't given one yet.
 pub fn parse(line: [u8], unit: Unit?) -> Command? {
-  // Without a unit, no coordinate is accepted.
+  // Without a unit, no coordinate or width is accepted.
   claim if unit is none and succeeds and result is some(:draw(drawing)) { drawing is :close }
 
   text = without_byte_order_marks(line.utf8() else fail SyntaxError.not_utf8)
@@ -101,6 +106,10 @@ fn parse_drawing(verb: Str, arguments: [Str], unit: Unit?) -> Drawing {
       [x1, y1, x2, y2] = arguments else fail SyntaxError.expected("grain X1 Y1 X2 Y2")
       :grain(parse_point(x1, y1, unit), parse_point(x2, y2, unit))
     }
+    "allowance" => {
+      [width] = arguments else fail SyntaxError.expected("allowance W")
+      :allowance(parse_width(width, unit))
+    }
     else => fail SyntaxError.unknown_command(verb)
   }
 }
@@ -110,6 +119,22 @@ fn parse_number(word: Str) -> F64 { word.to_float() else fail SyntaxError.not_a_
 fn parse_point(x: Str, y: Str, unit: Unit?) -> Point {
   scale = unit?.micrometers else fail SyntaxError.no_unit
   nearest_point(parse_number(x) * scale, parse_number(y) * scale) else fail SyntaxError.out_of_range
+}
+
+fn parse_width(word: Str, unit: Unit?) -> Int {
+  scale = unit?.micrometers else fail SyntaxError.no_unit
+  nearest_width(word, scale) else fail SyntaxError.bad_width(word)
+}
+
+// Returns none unless the word is a number or a fraction, and is in range before it's rounded.
+fn nearest_width(word: Str, scale: F64) -> Int? {
+  width = if word.cut('/') is (over, some(under)) {
+    F64(try over.parse_digits(10)) * scale / F64(try under.parse_digits(10))
+  } else {
+    (try word.to_float()) * scale
+  }
+
+  if 0.0 <= width <= F64(max_allowance) { width.round().to_int() } else { none }
 }
 
 // Returns none if the point is out of range.

@@ -52,3 +52,38 @@ test "a malformed line says what was expected" {
   expect parse("move 0 {each("1,5", "nan", "inf")}", :mm) fails :not_a_number(_)
   expect parse([0xff], :mm) fails :not_utf8
 }
+
+test "a width is a number or a fraction, in the given unit" {
+  expect parse("allowance 5/8", :inch) == :draw(:allowance(15_875))
+  expect parse("allowance 1/3  # a hem", :cm) == :draw(:allowance(3333))
+  expect parse("allowance 1.5", :cm) == :draw(:allowance(15_000))
+  expect parse("allowance {each("0", "0/8", "0.0004")}", :mm) == :draw(:allowance(0))
+  expect parse("allowance {each("30", "60/2")}", :cm) == :draw(:allowance(300_000))
+}
+
+test "a bad width is refused, and so is one with no unit" {
+  word = each(
+    "-1",
+    "-0.0001",
+    "300.001",
+    "601/2",
+    "1e300",
+    "nan",
+    "inf",
+    "wide",
+    "1,5",
+    "⅝",
+    "1/0",
+    "0/0",
+    "-1/2",
+    "-1/-2",
+    "1/",
+    "/2",
+    "1/2/3",
+    "1.5/2",
+  )
+  expect parse("allowance {word}", :mm) fails :bad_width("{word}")
+  expect parse("allowance 12", :inch) fails :bad_width("12")
+  expect parse(each("allowance", "allowance 1 1/8"), :mm) fails :expected("allowance W")
+  expect parse("allowance 0", none) fails :no_unit
+}

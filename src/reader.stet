@@ -1,9 +1,11 @@
 // Follows drawing commands a line at a time, and hands over each piece as soon as it ends.
 import vectors { Vec2 }
-import ./commands { Drawing, Unit }
+import ./allowance { Edge }
+import ./commands { Drawing, Unit, max_coordinate }
 import ./curves
 import ./geometry { Point, Segment, mm, segment }
 import ./piece { Piece }
+import ./stitching
 
 pub table DrawingError | message: Str {
   outside_piece        | "expected `piece NAME` first"
@@ -13,14 +15,24 @@ pub table DrawingError | message: Str {
   out_of_range         | "the curve goes more than 100 m from zero"
   second_grain         | "the piece already has a grain arrow"
   short_grain          | "a grain arrow under 1 mm long shows no direction"
+  unused_allowance     | "no edge follows an `allowance` in the stitching line"
+  not_closed           | "the stitching line isn't closed: it has to end within 1 mm of its start"
+  meets_itself         | "the stitching line crosses or touches itself"
+  cut_out_of_range     | "the cutting line goes more than 100 m from zero"
 }
 
 // There's no default unit. A file that relied on one would change size if it were joined after
 // another, since the input can't show where a file ends.
 pub type Reader { unit: Unit? = none, draft: Draft? = none }
 
-// A piece that's still being drawn.
-type Draft { piece: Piece, pen: Pen? = none }
+// A piece that's still being drawn. Until its end, every line goes in its outline.
+type Draft {
+  piece: Piece,
+  pen: Pen? = none,
+  widths: Map<Int, Int> = Map(),  // Each allowance, by how many lines were drawn before it.
+  first_run: Size? = none,        // How many lines the first run has, once a `move` has ended it.
+  last_curve_end: Size = 0,       // How many it had after its latest curve.
+}
 
 // `start` is where the last `move` put the pen, which `close` goes back to.
 type Pen { start: Point, at: Point }
@@ -36,7 +48,7 @@ pub fn Reader.feed(edit self, line: [u8]) -> Piece? {
   // A piece is handed over whole, at its `end` and at no other line.
   claim if succeeds { (result is not none) == (commands.parse returned some(:end)) }
   claim if succeeds and result is some(ended) {
-    old @draft is some(draft) and ended == draft.piece and @draft is none
+    old @draft is some(draft) and is_as_drawn(ended, draft) and @draft is none
   }
 
   // Each line is read in the latest unit, which nothing but a `units` line sets.
@@ -60,7 +72,7 @@ pub fn Reader.feed(edit self, line: [u8]) -> Piece? {
     :end => {
       draft = @draft.take() else fail DrawingError.outside_piece
       if draft.piece.outline.is_empty() { fail DrawingError.empty_piece }
-      return draft.piece
+      return (take draft).finish()
     }
   }
 
@@ -74,13 +86,17 @@ pub fn Reader.check_ended(self) {
 
 fn Draft.draw(edit self, drawing: Drawing) {
   match drawing {
-    :move(to) => @pen = Pen { start: to, at: to }
+    :move(to) => {
+      if @first_run is none and not @piece.outline.is_empty() { @first_run = @piece.outline.size }
+      @pen = Pen { start: to, at: to }
+    }
     :line(to) => @line_to(to)
     :curve(control_1, control_2, to) =>
       @follow(curves.bezier(@placed_pen().at, control_1, control_2, to))
     :arc(center, sweep) => @follow(curves.arc(@placed_pen().at, center, sweep))
     :close => @line_to(@placed_pen().start)
     :grain(tail, tip) => @set_grain(segment(tail, tip))
+    :allowance(width) => @widths[@piece.outline.size] = width
   }
 }
 
@@ -107,10 +123,66 @@ fn Draft.follow(edit self, curve: [Vec2<F64>]) {
   for at in curve {
     @line_to(commands.nearest_point(at.x, at.y) else fail DrawingError.out_of_range)
   }
+
+  if @first_run is none { @last_curve_end = @piece.outline.size }
 }
 
 fn Draft.set_grain(edit self, arrow: Segment) {
   if @piece.grain is not none { fail DrawingError.second_grain }
   if arrow.length() < mm { fail DrawingError.short_grain }
   @piece.grain = arrow
+}
+
+// Whether the piece has just what was drawn, unchanged, apart from any cutting line.
+spec fn is_as_drawn(ended: Piece, draft: Draft) -> Bool {
+  drawn = draft.piece
+  if ended.stitching.is_empty() { return ended == drawn }
+  ended.stitching + ended.markings == drawn.outline
+    and ended.grain == drawn.grain
+    and ended.name == drawn.name
+}
+
+// Adds the cutting line, if any edge has an allowance.
+fn Draft.finish(take self) -> Piece {
+  run = @first_run else @piece.outline.size
+  edges = @edges(run)
+  if @widths.any((first_edge, _) => first_edge >= edges.size) { fail DrawingError.unused_allowance }
+  if edges.all(edge => edge.width == 0) { return @piece }
+
+  Piece {
+    name: @piece.name,
+    outline: cutting_line(edges),
+    stitching: @piece.outline[..run],
+    markings: @piece.outline[run..],
+    grain: @piece.grain,
+  }
+}
+
+// Returns the stitching line's edges, which are the first `run` lines, less any sliver.
+fn Draft.edges(self, run: Size) -> List<Edge> {
+  (start, last) = (@piece.outline[0].from, @piece.outline[run - 1])
+  ends_in_sliver = run > @last_curve_end
+    and last.to == start
+    and last.from.is_near(start, stitching.longest_sliver)
+
+  var edges = List<Edge>(), width = 0
+  for i, line in @piece.outline[..if ends_in_sliver { run - 1 } else { run }] {
+    width = @widths.get(i) else width
+    edges.push(Edge { line, width })
+  }
+
+  edges
+}
+
+fn cutting_line(edges: [Edge]) -> List<Segment> {
+  lines = edges.map(edge => edge.line)
+  if not stitching.is_closed(lines) { fail DrawingError.not_closed }
+  if stitching.meets_itself(lines) { fail DrawingError.meets_itself }
+
+  around = allowance.cutting_line(edges)
+  if around.any(line => max(line.to.x.abs(), line.to.y.abs()) > max_coordinate) {
+    fail DrawingError.cut_out_of_range
+  }
+
+  around
 }

@@ -132,3 +132,79 @@ test "damaged input is refused, or else gives pieces that can be tiled" (
     }
   }
 }
+
+const three_sides = "move 0 0; line 100 0; line 100 50; line 0 50"
+
+fn read_one(drawing: Str) -> Piece { read_all("piece A; {drawing}; end")[0] }
+
+test "the first run is the stitching line, and later ones are markings that get no allowance" {
+  dart = "move 40 -90; line 50 20; line 60 -90; close"
+  drawing = "move 7 7; line 7 7; {three_sides}; close; {dart}; grain 9 9 9 30"
+  (plain, piece) = (read_one(drawing), read_one("allowance 10; {drawing}"))
+  expect piece.stitching == plain.outline[..4] and piece.markings == plain.outline[4..]
+  expect piece.grain == plain.grain and piece.cut_size() == (120, 70)
+}
+
+test "an allowance lasts until the next, in the unit that it was given in, and not past the end" {
+  hemmed = "allowance 99; units cm; allowance 1; units mm; {three_sides}; allowance 40; close"
+  pieces = read_all("piece A; {hemmed}; end; piece B; {three_sides}; end")
+  expect pieces.map(piece => piece.cut_size()) == [(150, 70), (100, 50)]
+  expect pieces[1].stitching.is_empty()
+}
+
+test "an allowance of 0 changes nothing, even on a line that's open or crosses itself" {
+  drawing = "{three_sides}; line 50 -9; move 1 1; line 2 2"
+  expect read_one("{each("", "allowance 5;")} allowance 0; {drawing}") == read_one(drawing)
+}
+
+test "an allowance needs a piece, and an edge of the stitching line after it" {
+  expect read_all("allowance 1") fails DrawingError.outside_piece
+
+  given = "allowance {each(0, 15)}"
+  unused = each(
+    "close; {given}",
+    "close; {given}; line 0 0",
+    "close; {given}; move 5 5; line 9 9",
+    "close; move 5 5; {given}; line 9 9",
+    "line 0 1; {given}; close",
+    "line 0 1; {given}; line 0 0",
+  )
+  expect read_one("{three_sides}; {unused}") fails DrawingError.unused_allowance
+  expect read_one("{three_sides}; line 0 1.001; {given}; close") succeeds
+}
+
+test "a sliver gives the same cutting line whether or not it's drawn, and is printed if it is" {
+  open = "allowance 10; {three_sides}; line {each("0 1", "0.6 -0.8", "-0.3 -0.4")}"
+  closed = read_one("{open}; {each("close", "line 0 0")}; move 5 5; arc 6 6 90")
+  expect closed.outline == read_one(open).outline and closed.cut_size().1 == 70
+  expect closed.stitching.size == 5
+}
+
+test "a curve's last line is an edge, however short" {
+  button = read_one("allowance 100; move 1 0; arc 0 0 360; close")
+
+  // With all 16 edges, each corner is 103 mm out. Without the last, one would be 109 mm out.
+  expect button.stitching.size == 16
+  expect button.outline.all(line => line.to.is_near(point(0, 0), 103 * mm))
+}
+
+test "with an allowance, the stitching line has to be closed and simple" {
+  open = each("line 0 1.001", "move 0 50; line 0 0")
+  expect read_one("allowance 1; {three_sides}; {open}") fails DrawingError.not_closed
+
+  tangled = each(
+    "{three_sides}; line 50 0; close",
+    "{three_sides}; close; line 9 9; line 9 5; close",
+    "move 0 0; line 0.5 0",
+    "move 0 0; line 0.5 0; close",
+    "move 50 0; arc 0 0 360; arc 0 0 360",
+  )
+  expect read_one("allowance 1; {tangled}") fails DrawingError.meets_itself
+}
+
+test "the cutting line may be up to 100 m from zero" {
+  (x, y) = each((99_990, 9), (-99_990, 9), (9, 99_990), (9, -99_990))
+  drawing = "move 0 0; line {x} 0; line {x} {y}; line 0 {y}; close"
+  expect read_one("allowance 10; {drawing}") succeeds
+  expect read_one("allowance 10.001; {drawing}") fails DrawingError.cut_out_of_range
+}
