@@ -417,3 +417,116 @@ test "so does one with every pair of those characters" with scenarios {
 
   with_tool(() => check_spelling(name))
 }
+
+test "an allowance adds to the cut size, and may add a sheet" with scenarios {
+  with_tool(() => {
+    input = "units mm\npiece Pocket\nallowance 15\nmove 0 0\nline 150 0\nline 150 200\n"
+      + "allowance 40\nline 0 200\nallowance 15\nclose\nend\n"
+      + "piece Template\nmove 0 0\nline 180 0\nline 180 240\nline 0 240\nclose\nend\n"
+      + "piece Bib\nmove 0 0\nallowance 15\nline 180 0\nline 180 240\nline 0 240\nclose\nend\n"
+    expect run_command("--plan", input) == CommandResult {
+      exit_code: 0,
+      stdout: "1. Pocket: 1 sheet; cut 180 x 255 mm\n"
+        + "2. Template: 1 sheet; cut 180 x 240 mm\n"
+        + "3. Bib: 2 sheets, turned 90 degrees; cut 210 x 270 mm\n",
+    }
+  })
+}
+
+test "a piece on the fold may be drawn clockwise, in two units, with a dart" with scenarios {
+  with_tool(() => {
+    input = "units in\npiece Skirt front on fold\nmove 0 0\nline 0 24\nallowance 5/8\nline 11 24\n"
+      + "line 11 0\nallowance 2\nunits cm\nclose\nmove 12 60.96\nline 13.5 50\nline 15 60.96\n"
+      + "close\ngrain 5 45 5 20\nend\n"
+    expect run_command("--plan --paper a4", input) == CommandResult {
+      exit_code: 0,
+      stdout: "1. Skirt front on fold: 6 sheets; cut 295 x 676 mm\n",
+    }
+  })
+}
+
+test "curves get an allowance, even if they overshoot the start" with scenarios {
+  with_tool(() => {
+    input = "units cm\npiece Cloak back\nallowance 1.5\nmove 12 0\nline 140 0\nallowance 5\n"
+      + "arc 0 0 90\nallowance 1.5\nline 0 12\nallowance 1\narc 0 0 -90\ngrain 5 60 5 40\nend\n"
+      + "piece Flounce\nallowance 1\nmove 6 0\nline 15.5 0\narc 0 0 65\nline 2.54 5.44\n"
+      + "arc 0 0 -65\nclose\nend\n"
+    expect run_command("--plan", input) == CommandResult {
+      exit_code: 0,
+      stdout: "1. Cloak back: 25 sheets, 23 skipped; cut 1465 x 1465 mm\n"
+        + "2. Flounce: 1 sheet; cut 153 x 164 mm\n",
+    }
+  })
+}
+
+test "a sharp point is cut off, and a slit is filled" with scenarios {
+  with_tool(() => {
+    input = "units mm\npiece Godet\nallowance 15\nmove 0 0\nline 140 0\nline 70 240\nclose\nend\n"
+      + "piece Slit cuff\nallowance 10\nmove 0 0\nline 60 0\nallowance 30\nline 120 0\n"
+      + "allowance 10\nline 120 80\nline 62 80\nline 60 20\nline 58 80\nline 0 80\nclose\nend\n"
+    expect run_command("--plan", input) == CommandResult {
+      exit_code: 0,
+      stdout: "1. Godet: 2 sheets; cut 180 x 288 mm\n"
+        + "2. Slit cuff: 1 sheet; cut 140 x 120 mm\n",
+    }
+  })
+}
+
+test "a stitching line that isn't closed is a mistake" with scenarios {
+  with_tool(() => {
+    input = "units mm\npiece Patch\nallowance 10\nmove 50 0\narc 0 0 360\nend\n"
+      + "piece Open\nallowance 10\nmove 0 0\nline 100 0\nline 100 100\nline 0 2\nend\n"
+    expect run_command("--plan", input) == CommandResult {
+      exit_code: 1,
+      stdout: "1. Patch: 1 sheet; cut 120 x 120 mm\n",
+      stderr: "tile: line 13: the stitching line isn't closed: it has to end within 1 mm of its start\n",
+    }
+  })
+}
+
+test "so is one that crosses itself" with scenarios {
+  with_tool(() => {
+    input = "units cm\npiece Bow\nallowance 1\nmove 0 0\nline 20 8\nline 20 0\nline 0 10\nclose\n"
+      + "end\n"
+    expect run_command("", input) == CommandResult {
+      exit_code: 1,
+      stderr: "tile: line 9: the stitching line crosses or touches itself\n",
+    }
+  })
+}
+
+test "so is an allowance that no edge follows" with scenarios {
+  with_tool(() => {
+    input = "units cm\npiece Tab\nmove 0 0\nline 10 0\nline 10 4\nclose\nallowance 1.5\nend\n"
+    expect run_command("", input) == CommandResult {
+      exit_code: 1,
+      stderr: "tile: line 8: no edge follows an `allowance` in the stitching line\n",
+    }
+  })
+}
+
+test "so are a bad width, at its own line, and a cutting line that's out of range" with scenarios {
+  with_tool(() => {
+    expect run_command("", input: cuff.replace("move", "allowance 301\nmove")) == CommandResult {
+      exit_code: 1,
+      stderr: "tile: line 3: `301` isn't a number or a fraction from 0 to 300 mm\n",
+    }
+
+    expect run_command("", input: cuff.replace("move 0", "allowance 1\nmove -100000"))
+      == CommandResult {
+        exit_code: 1,
+        stderr: "tile: line 9: the cutting line goes more than 100 m from zero\n",
+      }
+  })
+}
+
+const tab_pdf: [u8] = embed "golden/tab.pdf"
+
+test "a piece with no allowance above 0 has the pages that it always had" with scenarios {
+  with_tool(() => {
+    drawing = "move 0 0\nline 10 0\nline 10 4\nmove 5 0\nline 5 1\n"
+    printed = run_command("", input: "units cm\npiece Tab\nallowance 0\n{drawing}end\n")
+    expect printed.exit_code == 0 and printed.stderr == "1. Tab: 1 sheet\n"
+    expect printed.stdout.bytes == tab_pdf
+  })
+}
