@@ -31,16 +31,23 @@ fn covers(lines: [Line], others: [Line]) -> Bool {
   true
 }
 
-fn outline_of(taped: [Sheet]) -> List<Line> {
-  taped.flat_map(sheet => sheet.on_table(sheet.page.heavy))
+// A pattern's lines, sorted by how they should look.
+pub data Pattern { heavy: List<Line>, stitched: List<Line> = [], marked: List<Line> = [] }
+
+fn pattern_of(taped: [Sheet]) -> Pattern {
+  Pattern {
+    heavy: taped.flat_map(sheet => sheet.on_table(sheet.page.heavy)),
+    stitched: taped.flat_map(sheet => sheet.on_table(sheet.page.stitched)),
+    marked: taped.flat_map(sheet => sheet.on_table(sheet.page.marked)),
+  }
 }
 
 fn arrow_of(taped: [Sheet]) -> List<Line> {
   taped.flat_map(sheet => sheet.on_table(sheet.page.medium))
 }
 
-// Lays the draft on top, with one grain arrow on the other, and expects the outlines to match.
-pub fn check_against_draft(taped: [Sheet], draft: [Line], grain: Line, degrees: F64) {
+// Lays the draft on top, with one grain arrow on the other, and expects their lines to match.
+pub fn check_against_draft(taped: [Sheet], draft: Pattern, grain: Line, degrees: F64) {
   // The reported turn only tells us which ends of the arrow's lines are its tail and its tip.
   drafted = grain.to - grain.from
   heading = rotated(drafted, degrees.to_radians())
@@ -59,12 +66,19 @@ pub fn check_against_draft(taped: [Sheet], draft: [Line], grain: Line, degrees: 
 
   expect covers(arrow_of(taped), head + [shaft]) and covers(head + [shaft], arrow_of(taped))
 
-  laid = draft.map(line => Line {
-    from: shaft.from + rotated(line.from - grain.from, angle),
-    to: shaft.from + rotated(line.to - grain.from, angle),
-  })
+  printed = pattern_of(taped)
+  for (drawn, found) in [
+    (draft.heavy, printed.heavy),
+    (draft.stitched, printed.stitched),
+    (draft.marked, printed.marked),
+  ] {
+    laid = drawn.map(line => Line {
+      from: shaft.from + rotated(line.from - grain.from, angle),
+      to: shaft.from + rotated(line.to - grain.from, angle),
+    })
 
-  expect covers(outline_of(taped), laid) and covers(laid, outline_of(taped))
+    expect covers(found, laid) and covers(laid, found)
+  }
 }
 
 // Each mark lies on one other, and its cross is in the middle of its circle. One arm reaches past
@@ -123,7 +137,14 @@ pub fn check_ruler(page: Page) {
 // Nothing is where the printer can't reach.
 pub fn check_margins(page: Page, margin: F64) {
   baselines = page.writings.map(writing => writing.baseline)
-  for line in page.heavy + page.medium + page.fine + page.gray + page.dashed + baselines {
+  for line in page.heavy
+      + page.stitched
+      + page.marked
+      + page.medium
+      + page.fine
+      + page.gray
+      + page.dashed
+      + baselines {
     for end in [line.from, line.to] {
       expect margin <= end.x <= page.size.x - margin and margin <= end.y <= page.size.y - margin
     }
@@ -155,7 +176,13 @@ pub fn check_map(map: Page, taped: [Sheet]) {
   // The frames of the map's sheets and those on the table have the same middle.
   on_table = middle_of(taped.flat_map(sheet => sheet.on_table(frame_of(sheet.page))))
   shift = middle_of(map.gray) - on_table / scale
-  for (drawn, full_size) in [(map.heavy, outline_of(taped)), (map.medium, arrow_of(taped))] {
+  printed = pattern_of(taped)
+  for (drawn, full_size) in [
+    (map.heavy, printed.heavy),
+    (map.stitched, printed.stitched),
+    (map.marked, printed.marked),
+    (map.medium, arrow_of(taped)),
+  ] {
     reduced =
       full_size.map(line => Line { from: line.from / scale + shift, to: line.to / scale + shift })
     expect covers(drawn, reduced) and covers(reduced, drawn)
@@ -169,7 +196,8 @@ pub fn check_map(map: Page, taped: [Sheet]) {
       else panic("a sheet isn't in its place on the map")
 
     var expected: List<Text> = [name_of(sheet.page)]
-    if sheet.page.heavy.is_empty() and sheet.page.medium.is_empty() { expected.push("blank") }
+    ink = sheet.page.heavy + sheet.page.stitched + sheet.page.marked + sheet.page.medium
+    if ink.is_empty() { expected.push("blank") }
     inside = map.writings.filter(writing => encloses(box, writing.middle()))
     expect inside.map(writing => writing.text) == expected
   }

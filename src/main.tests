@@ -2,7 +2,8 @@
 import vectors { vec2 }
 import server/scenarios { CommandResult, becomes_true, run_command, start_command }
 import ./cutting_table
-import ./inspection
+import ./inspection { Pattern }
+import ./ruling
 import ./samples { Scribble, Spot }
 import ./viewer { Line, Place }
 
@@ -229,14 +230,25 @@ test "the pages are the size of the real paper" with scenarios {
   })
 }
 
-// Prints a piece, tapes it together, and looks it over.
-fn check_printout(outline: [Line], tail: Place, paper: Paper, margin: Int, overlap: Int) {
-  grain = Line { from: tail, to: tail + vec2(180.0, 240.0) }
-  var input = "units mm\npiece Sample\ngrain {tail.x} {tail.y} {grain.to.x} {grain.to.y}\n"
-  for line in outline {
-    input += "move {line.from.x} {line.from.y}\nline {line.to.x} {line.to.y}\n"
-  }
+fn strokes(lines: [Line]) -> Text {
+  lines.map(line => "move {line.from.x} {line.from.y}\nline {line.to.x} {line.to.y}\n").join("")
+}
 
+fn check_printout(outline: [Line], tail: Place, paper: Paper, margin: Int, overlap: Int) {
+  check_drawing(strokes(outline), Pattern { heavy: outline }, tail, paper, margin, overlap)
+}
+
+// Prints a piece, tapes it together, and looks it over.
+fn check_drawing(
+  drawing: Str,
+  expected: Pattern,
+  tail: Place,
+  paper: Paper,
+  margin: Int,
+  overlap: Int,
+) {
+  grain = Line { from: tail, to: tail + vec2(180.0, 240.0) }
+  input = "units mm\npiece Sample\ngrain {tail.x} {tail.y} {grain.to.x} {grain.to.y}\n{drawing}"
   options = "--paper {paper.name} --margin {margin} --overlap {overlap}"
   printed = run_command(options, input: "{input}end\n")
   expect printed.exit_code == 0
@@ -245,7 +257,7 @@ fn check_printout(outline: [Line], tail: Place, paper: Paper, margin: Int, overl
   taped = cutting_table.tape_together(pages[1..])
   degrees = printed.stderr.cut_text("turned ").1?.cut(' ').0.to_float() else 0.0
   expect printed.stderr.starts_with("1. Sample: {taped.size} sheet")
-  inspection.check_against_draft(taped, outline, grain, degrees)
+  inspection.check_against_draft(taped, expected, grain, degrees)
   inspection.check_marks(taped)
   inspection.check_map(pages[0], taped)
   for page in pages { inspection.check_margins(page, F64(margin)) }
@@ -282,6 +294,32 @@ test "so do those with the least room that the options allow" with scenarios {
   (margin, overlap) = each((6, 63), (35, 10), (56, 1), (56, 30))
   outline = [Line { from: vec2(0.0, 0.0), to: vec2(450.0, 20.0) }]
   with_tool(() => check_printout(outline, vec2(0.0, 10.0), :a4, margin, overlap))
+}
+
+fn box(left: Int, bottom: Int, right: Int, top: Int) -> List<Line> {
+  corners = [(left, bottom), (right, bottom), (right, top), (left, top)]
+  ruling.outline(corners.map(((x, y)) => vec2(F64(x), F64(y))))
+}
+
+test "so do those of a panel with allowances and markings, each kind of line in its own stroke" (
+  size: (u8, u8),
+  widths: [u8; 4],
+  scribble: Scribble,
+  paper: Paper,
+) with scenarios {
+  (wide, tall) = (4 * Int(size.0) + 2, 4 * Int(size.1) + 2)
+  (below, right, above, left) = (Int(widths[0]) + 1, Int(widths[1]), Int(widths[2]), Int(widths[3]))
+  marked =
+    scribble.filter(((a, b)) => a != b).map(((a, b)) => Line { from: place(a), to: place(b) })
+  drawing = "move 0 0\nallowance {below}\nline {wide} 0\nallowance {right}\nline {wide} {tall}\n"
+    + "allowance {above}\nline 0 {tall}\nallowance {left}\nclose\n{strokes(marked)}"
+  expected = Pattern {
+    heavy: box(-left, -below, wide + right, tall + above),
+    stitched: box(0, 0, wide, tall),
+    marked,
+  }
+
+  with_tool(() => check_drawing(drawing, expected, vec2(1.0, 1.0), paper, 6, 10))
 }
 
 table Measure | word: Str {

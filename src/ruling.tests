@@ -17,7 +17,7 @@ pub fn bands(edges: [Line], widths: [F64]) -> List<Band> {
   })
 }
 
-fn outline(corners: [Place]) -> List<Line> {
+pub fn outline(corners: [Place]) -> List<Line> {
   List.filled_by(corners.size, i => Line { from: corners[i], to: corners[(i + 1) % corners.size] })
 }
 

@@ -23,6 +23,8 @@ pub fn Writing.middle(self) -> Place { @baseline.from.mix(@baseline.to, 0.5) }
 pub data Page {
   size: Place,
   heavy: List<Line> = [],
+  stitched: List<Line> = [],  // These are black and dashed, and 0.4 mm wide.
+  marked: List<Line> = [],    // These are solid, and as wide.
   medium: List<Line> = [],
   fine: List<Line> = [],
   gray: List<Line> = [],
@@ -151,7 +153,9 @@ fn Painter.apply(edit self, operator: Str, operands: [F64], string: Str) {
 
 // Nothing shows until it's stroked.
 fn Painter.stroke(edit self) {
-  if @is_dashed {
+  if @is_black and (@width - 0.4).abs() < 0.001 {
+    if @is_dashed { @page.stitched += @path } else { @page.marked += @path }
+  } else if @is_dashed {
     @page.dashed += @path
   } else if not @is_black {
     @page.gray += @path
@@ -180,6 +184,8 @@ fn center_of(rim: [Place]) -> Place {
 // A filled rectangle hides what was drawn before it.
 fn Painter.paint_over(edit self, low: Place, high: Place) {
   @page.heavy.retain(line => not is_inside(line.from, low, high))
+  @page.stitched.retain(line => not is_inside(line.from, low, high))
+  @page.marked.retain(line => not is_inside(line.from, low, high))
   @page.medium.retain(line => not is_inside(line.from, low, high))
   @page.writings.retain(writing => not is_inside(writing.middle(), low, high))
 }
