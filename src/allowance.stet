@@ -17,6 +17,8 @@ const slack = 2.0
 
 // The edges have to be closed, and mustn't meet themselves, as the module stitching judges.
 pub fn cutting_line(drawn: [Edge]) -> List<Segment> {
+  claim boundary.is_sound(result)
+
   edges = counterclockwise(drawn)
   last = edges.size - 1
   var path = List<Point>(), turned = 0.0

@@ -14,6 +14,8 @@ const finest = 5
 
 // Returns one closed line around all of `lines`, which have to hang together.
 pub fn outer(lines: [Segment]) -> List<Segment> {
+  claim is_sound(result)
+
   var around = walk_around(lines)
   loop {
     // Rounding to micrometers can leave a hairline crack between lines that should coincide, or a
@@ -22,6 +24,11 @@ pub fn outer(lines: [Segment]) -> List<Segment> {
     if flawed.is_empty() { return around }
     around = walk_around(around + flawed.flat_map(line => padding(line)))
   }
+}
+
+// Whether it's one closed line, in which no crossing or near miss is found.
+pub spec fn is_sound(around: [Segment]) -> Bool {
+  geometry.is_unbroken(around) and flaws(around).is_empty()
 }
 
 // Returns the parts of a closed line that cross another part, or come too close to one.
@@ -51,6 +58,8 @@ data Course { line: Segment, at: Fraction }
 data Exit { at: Fraction, onto: Course }
 
 fn walk_around(lines: [Segment]) -> List<Segment> {
+  claim geometry.is_unbroken(result)
+
   index = LineIndex(lines.filter(line => line.from != line.to))
   leftmost = lines.flat_map(line => [line.from, line.to]).min_by(end => (end.x, end.y))
     else panic("there's a line to walk around")

@@ -128,6 +128,8 @@ fn parse_width(word: Str, unit: Unit?) -> Int {
 
 // Returns none unless the word is a number or a fraction, and is in range before it's rounded.
 fn nearest_width(word: Str, scale: F64) -> Int? {
+  claim if result is some(rounded) { 0 <= rounded <= 300 * mm }
+
   width = if word.cut('/') is (over, some(under)) {
     F64(try over.parse_digits(10)) * scale / F64(try under.parse_digits(10))
   } else {

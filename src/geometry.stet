@@ -22,7 +22,16 @@ pub fn segment(from: Point, to: Point) -> Segment { Segment { from, to } }
 
 // Joins each corner to the next, and the last to the first.
 pub fn closed_line(corners: [Point]) -> List<Segment> {
+  claim is_unbroken(result)
+
   List.filled_by(corners.size, i => segment(corners[i], corners[(i + 1) % corners.size]))
+}
+
+// Whether each line starts where the one before it ends, and the first where the last does.
+pub spec fn is_unbroken(lines: [Segment]) -> Bool {
+  every i, line in lines {
+    line.from == lines[if i == 0 { lines.size - 1 } else { i - 1 }].to
+  }
 }
 
 pub fn Segment.reversed(self) -> Segment { segment(@to, @from) }

@@ -1,6 +1,7 @@
 // Follows drawing commands a line at a time, and hands over each piece as soon as it ends.
 import vectors { Vec2 }
 import ./allowance { Edge }
+import ./boundary
 import ./commands { Drawing, Unit, max_coordinate }
 import ./curves
 import ./geometry { Point, Segment, mm, segment }
@@ -33,6 +34,7 @@ type Draft {
   first_run: Size? = none,        // How many lines the first run has, once a `move` has ended it.
   last_curve_end: Size = 0,       // How many it had after its latest curve.
 }
+  claim @piece.stitching.is_empty() and @piece.markings.is_empty()
 
 // `start` is where the last `move` put the pen, which `close` goes back to.
 type Pen { start: Point, at: Point }
@@ -144,6 +146,12 @@ spec fn is_as_drawn(ended: Piece, draft: Draft) -> Bool {
 
 // Adds the cutting line, if any edge has an allowance.
 fn Draft.finish(take self) -> Piece {
+  claim if succeeds { is_as_drawn(result, old self) }
+  claim if succeeds and not result.stitching.is_empty() { boundary.is_sound(result.outline) }
+
+  // Without an allowance above 0, nothing is added or restyled.
+  claim if succeeds and every _, width in old @widths { width == 0 } { result == old @piece }
+
   run = @first_run else @piece.outline.size
   edges = @edges(run)
   if @widths.any((first_edge, _) => first_edge >= edges.size) { fail DrawingError.unused_allowance }
@@ -160,6 +168,10 @@ fn Draft.finish(take self) -> Piece {
 
 // Returns the stitching line's edges, which are the first `run` lines, less any sliver.
 fn Draft.edges(self, run: Size) -> List<Edge> {
+  claim if every _, width in @widths { width == 0 } {
+    every edge in result { edge.width == 0 }
+  }
+
   (start, last) = (@piece.outline[0].from, @piece.outline[run - 1])
   ends_in_sliver = run > @last_curve_end
     and last.to == start
