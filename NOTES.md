@@ -49,6 +49,9 @@
 - A line of no length draws nothing, so it doesn't begin the stitching line.
 - Where there's a sliver, the stitching line's two ends may cross for as far as they run within 1 mm
   of each other, as they do at a sharp point. It needs three edges besides the sliver.
+- Only the gap at the start is a sliver. A tiny edge anywhere else has its own band and corners.
+- A crack of 0.002 mm or less between bands is filled, which moves the cutting line out by about
+  0.005 mm there.
 - The cutting line is in range if each of its coordinates is within 100 m of zero.
 - A marking may lie outside the cutting line. It's printed, but doesn't count toward the cut size.
 - The first mistake stops the run. A piece with no `end` and input with no pieces are mistakes. If no
