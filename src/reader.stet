@@ -53,6 +53,10 @@ pub fn Reader.feed(edit self, line: [u8]) -> Piece? {
     old @draft is some(draft) and is_as_drawn(ended, draft) and @draft is none
   }
 
+  claim if succeeds and result is some(ended) and old @draft is some(draft) {
+    if draft.has_no_allowance() { ended == draft.piece }
+  }
+
   // Each line is read in the latest unit, which nothing but a `units` line sets.
   claim before commands.parse(_, unit) { unit == old @unit }
   claim if last commands.parse returned command and command is some(:units(given)) {
@@ -144,13 +148,17 @@ spec fn is_as_drawn(ended: Piece, draft: Draft) -> Bool {
     and ended.name == drawn.name
 }
 
+spec fn Draft.has_no_allowance(self) -> Bool {
+  every _, width in @widths { width == 0 }
+}
+
 // Adds the cutting line, if any edge has an allowance.
 fn Draft.finish(take self) -> Piece {
   claim if succeeds { is_as_drawn(result, old self) }
   claim if succeeds and not result.stitching.is_empty() { boundary.is_sound(result.outline) }
 
   // Without an allowance above 0, nothing is added or restyled.
-  claim if succeeds and every _, width in old @widths { width == 0 } { result == old @piece }
+  claim if succeeds and (old self).has_no_allowance() { result == old @piece }
 
   run = @first_run else @piece.outline.size
   edges = @edges(run)
@@ -168,7 +176,7 @@ fn Draft.finish(take self) -> Piece {
 
 // Returns the stitching line's edges, which are the first `run` lines, less any sliver.
 fn Draft.edges(self, run: Size) -> List<Edge> {
-  claim if every _, width in @widths { width == 0 } {
+  claim if @has_no_allowance() {
     every edge in result { edge.width == 0 }
   }
 
