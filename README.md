@@ -174,6 +174,8 @@ These are only tested:
   runs, so an overflow would stop the program, and not print a wrong line.
 - That a piece with hundreds of separate marks takes seconds. Joining separate groups still takes
   time that grows with the square of the sheets, so thousands of those can take minutes.
+- That an allowance around 100,000 traced edges takes seconds. If they're long spikes packed side by
+  side, it can take a minute.
 - The exit code at 10 GB, by slow/too_long.sh, which has to be run by hand.
 
 Four tests cover the whole way to the paper. They read the PDF back, tape its sheets together by their

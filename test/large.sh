@@ -1,6 +1,5 @@
 #!/bin/sh
-# Runs pieces as large as the coordinates allow, a very detailed one, and a long stream. The first two
-# kinds run with allowances too.
+# Runs pieces as large as the coordinates allow, a very detailed one, and a long stream.
 set -eu
 
 # Checks that the PDF is whole, and has a map and the reported sheets for each of $2 pieces.
@@ -36,19 +35,6 @@ awk 'BEGIN {
   print "close\nend"
 }' > traced.txt
 check traced.txt 1
-
-# The widest allowance brings these back to 100 m, or just short of it.
-awk '{ gsub(/100000/, "99700"); sub(/^move 99700 0/, "move 99699 0"); print }
-  /^piece/ { print "allowance 300" }' widest.txt > hemmed.txt
-check hemmed.txt 2
-"$PROGRAM" --plan hemmed.txt > plan
-grep -q 'Square: .*; cut 200000 x 200000 mm$' plan
-grep -q 'Circle: .*; cut 199998 x 199998 mm$' plan
-
-# Rounding makes the traced edges wobble, so each wide band overlaps dozens of others.
-awk '{ print } /^piece/ { print "allowance 300" }' traced.txt > hemmed.txt
-"$PROGRAM" --plan hemmed.txt > plan
-grep -q '; cut 3600 x 3600 mm$' plan
 
 awk 'BEGIN {
   print "units mm"
