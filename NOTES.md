@@ -1,10 +1,7 @@
 # Notes
 
 ## Open questions about the spec
-- **Is an `allowance` a mistake if another replaces it before any edge is drawn?** Here it isn't,
-  since an edge does follow it. The later one counts.
-- **Is a `line` of 1 mm or less back to the start a sliver?** Here it is, just as `close` would be.
-  The last short line of a curve is always an edge.
+None.
 
 ## Rules that must always hold
 1. My piece comes out at its true size, and never mirrored.
@@ -14,7 +11,7 @@
 5. The sheets of a piece can be taped into one whole, and a blank one is only printed if that needs it.
 6. Of the tilings that were tried, I get one with the fewest sheets.
 7. A piece's pages come out before the next piece is read: its map, and one for each sheet.
-   With `--plan`, its report does.
+   With `--plan`, its report does. That holds with `--number` too.
 8. I can trust the ruler, the dashed lines and the map when I assemble a piece.
 9. If each of several files prints alone and ends in a newline, then joined in any order they print
    too, and every piece has the size that it has alone.
@@ -24,10 +21,17 @@
     line or a marking is lost from the sheets.
 12. A piece with no allowance above 0 gives the same pages as it did before there were allowances,
     byte for byte.
+13. With `--number`, every page shows its own place in the PDF and the true total, and the reports
+    agree with the pages, with or without `--plan`.
+14. Numbering adds no page, and moves or hides nothing on one. Without `--number`, the PDF and the
+    reports are as they were before there were page numbers, byte for byte.
 
 ## Other rules
 - The output is one PDF. A piece's pages are written as soon as it ends, but a viewer can only open
-  the PDF once all of it is there.
+  the PDF once all of it is there. The text of the page numbers needs the total, so it comes at the
+  end of the file, and each page refers ahead to its own.
+- A page number starts above the frame's left corner, level with the upper neighbor's label. Its type
+  is 3 mm, and shrinks from page 1000 or so to keep it within 30 mm, but never below 2 mm.
 - Sheets connect when they share a side, and a ring of them around a blank middle is connected.
 - A sheet whose only line is in its overlap is printed, though its neighbor has that line too.
 - Each blank sheet that's printed has to be needed, but they needn't be the fewest possible. So the
@@ -45,7 +49,10 @@
 - A piece needs at least one line. Without an allowance above 0, its outline needn't be closed. Its
   grain arrow is optional. It has at most one, of 1 mm or more.
 - A width is rounded to micrometers too. A fraction is two whole numbers, so 1⅛ is written `9/8`.
-- Even `allowance 0` needs an edge of the stitching line after it, and a sliver isn't one.
+- Even `allowance 0` needs an edge of the stitching line after it, and a sliver isn't one. An
+  `allowance` that another replaces before any edge is no mistake, and the later one counts.
+- A `line` of 1 mm or less back to the start is a sliver, just as `close` would be. The last short
+  line of a curve is always an edge.
 - A line of no length draws nothing, so it doesn't begin the stitching line.
 - Where there's a sliver, the stitching line's two ends may cross for as far as they run within 1 mm
   of each other, as they do at a sharp point. It needs three edges besides the sliver.
@@ -61,3 +68,4 @@
 - Byte-order marks at the start of any line are ignored. Elsewhere, one is a character like any other.
 - A PDF's index can't reach past 10 GB, which is some five million pages. A run stops there with
   exit 3, as it does on a full disk, and its PDF can't be opened. That goes for joined files too.
+  Page numbers count toward it, at about 200 bytes each.
