@@ -1,10 +1,14 @@
 // Writes a PDF file a page at a time. It keeps only each object's position, for the index at the
 // end.
+//
+// A page may have a stamp, for what isn't known yet when the page is written. The page only names
+// that object, which can then come anywhere later in the file.
 import ./paper { Paper }
 import ./pdf_page
 import ./shapes { Shape }
 
-// Objects 1 to 3 are these, and each page then has two: its contents, and the page itself.
+// Objects 1 to 3 are these, and each page then has two: its contents, and the page itself. A stamp
+// is one more.
 const catalog = 1
 const font = 2
 const page_tree = 3
@@ -16,12 +20,19 @@ pub type TooLong {}
 
 pub type Document {
   paper: Paper,
+  has_stamps: Bool,
   written: Size = 0,                      // How many bytes have been handed out.
   positions: List<Position> = [0, 0, 0],  // Object n starts at positions[n - 1].
   pages: List<Int> = [],
+  stamps: List<Int> = [],
 }
 
-pub fn Document.new(paper: Paper) -> Document { Document { paper } }
+// If it has stamps, every page needs an `add_stamp` before `finish`.
+pub fn Document.new(paper: Paper, has_stamps: Bool = false) -> Document {
+  Document { paper, has_stamps }
+}
+
+pub fn Document.page_count(self) -> Int { @pages.size }
 
 // Returns the next part of the file.
 pub fn Document.add_page(edit self, shapes: [Shape]) -> Text {
@@ -33,12 +44,19 @@ pub fn Document.add_page(edit self, shapes: [Shape]) -> Text {
   claim if fails { @written >= 10_000_000_000 }
 
   var out = if @pages.is_empty() { @start() } else { "" }
-  (contents, page) = (@new_object(), @new_object())
-  operators = pdf_page.operators(shapes)
-  out += @object(contents, "<< /Length {operators.size} >>\nstream\n{operators}\nendstream")
-  out += @object(page, "<< /Type /Page /Parent {page_tree} 0 R /Contents {contents} 0 R >>")
+  contents = @new_object()
+  layers = if @has_stamps { "[{@new_stamp()} 0 R {contents} 0 R]" } else { "{contents} 0 R" }
+  page = @new_object()
+  out += @stream(contents, pdf_page.operators(shapes))
+  out += @object(page, "<< /Type /Page /Parent {page_tree} 0 R /Contents {layers} >>")
   @pages.push(page)
   out
+}
+
+// Returns the next part of the file, which draws the shapes beneath all else on an earlier page.
+pub fn Document.add_stamp(edit self, page_index: Int, shapes: [Shape]) -> Text {
+  // Without q and Q, the stamp's change of unit would carry over, and scale the page's contents.
+  @stream(@stamps[page_index], "q\n{pdf_page.operators(shapes)}Q\n")
 }
 
 // Returns the rest of the file. A PDF has to have a page, so without one there's no file at all.
@@ -79,6 +97,16 @@ fn Document.start(edit self) -> Text {
 fn Document.new_object(edit self) -> Int {
   @positions.push(0)
   @positions.size
+}
+
+fn Document.new_stamp(edit self) -> Int {
+  stamp = @new_object()
+  @stamps.push(stamp)
+  stamp
+}
+
+fn Document.stream(edit self, number: Int, operators: Str) -> Text {
+  @object(number, "<< /Length {operators.size} >>\nstream\n{operators}\nendstream")
 }
 
 fn Document.object(edit self, number: Int, body: Str) -> Text {

@@ -1,5 +1,8 @@
 import ./geometry { point }
 import ./shapes { Label }
+import ./viewer
+
+fn saying(text: Str) -> List<Shape> { [:label(Label { text, at: point(1000, 2000), size: 3000 })] }
 
 fn number_after(text: Str, key: Str) -> Int {
   text.cut_text(key).1?.words().first()?.to_int() else panic("expected a number")
@@ -13,10 +16,13 @@ test "a document with no pages is no file" {
 test "the index and the lengths are right, whatever the pages say" (
   first: Text,
   others: List<Text>,
+  has_stamps: Bool,
 ) {
-  var document = Document.new(:letter), file = ""
-  for text in [first] + others {
-    file += document.add_page([:label(Label { text, at: point(0, 0), size: 1 })])
+  var document = Document.new(:letter, has_stamps), file = ""
+  texts = [first] + others
+  for text in texts { file += document.add_page(saying(text)) }
+  if has_stamps {
+    for i, text in texts { file += document.add_stamp(i, saying(text)) }
   }
 
   file += document.finish()
@@ -24,7 +30,7 @@ test "the index and the lengths are right, whatever the pages say" (
   expect file.contains("/Count {others.size + 1}\n/MediaBox [0 0 612.000 792.000]")
 
   index = file[number_after(file, "\nstartxref\n")..].lines()
-  objects = 3 + 2 * (others.size + 1)
+  objects = 3 + texts.size * if has_stamps { 3 } else { 2 }
   expect index[0] == "xref" and index[1] == "0 {objects + 1}" and index[objects + 3] == "trailer"
   for number in 1..=objects {
     entry = index[number + 2]
@@ -38,6 +44,19 @@ test "the index and the lengths are right, whatever the pages say" (
   }
 }
 
+test "a stamp shows on its own page, beneath the contents and at the same scale" {
+  var document = Document.new(:a4, has_stamps: true), file = ""
+  for text in ["one", "two"] { file += document.add_page(saying(text)) }
+  file += document.add_stamp(1, saying("TWO"))
+  file += document.add_stamp(0, saying("ONE"))
+  file += document.finish()
+
+  pages = viewer.pages(file)
+  expect pages.map(page => page.writings.map(writing => writing.text).join(" "))
+    == ["ONE one", "TWO two"]
+  expect pages.all(page => page.writings[0].baseline == page.writings[1].baseline)
+}
+
 test "a document is refused as soon as an object would start past the index's ten digits" {
   var document = Document.new(:a4)
   _ = document.add_page([])
@@ -48,4 +67,11 @@ test "a document is refused as soon as an object would start past the index's te
   document.written = 10_000_000_000
   expect document.finish() fails TooLong {}
   expect document.add_page([]) fails TooLong {}
+}
+
+test "so is one whose stamp would" {
+  var document = Document.new(:a4, has_stamps: true)
+  _ = document.add_page([])
+  document.written = 10_000_000_000
+  expect document.add_stamp(0, []) fails TooLong {}
 }

@@ -15,7 +15,7 @@ pub fn Line.distance_to(self, at: Place) -> F64 {
   (at - @from.mix(@to, nearest)).length()
 }
 
-pub data Writing { text: Text, baseline: Line }
+pub data Writing { text: Text, baseline: Line, size: F64, is_black: Bool }
 
 pub fn Writing.middle(self) -> Place { @baseline.from.mix(@baseline.to, 0.5) }
 
@@ -57,6 +57,10 @@ fn File.object(self, id: Int) -> Text {
   after(@text[whole(@index[id + 2][..10])..].cut_text("\nendobj\n").0, "{id} 0 obj\n")
 }
 
+fn File.stream(self, id: Int) -> Text {
+  after(@object(id), "\nstream\n").trim_suffix("\nendstream")
+}
+
 pub fn catalog(pdf: Str) -> Text {
   File(pdf).object(whole_after(after(pdf, "\ntrailer\n"), "/Root"))
 }
@@ -76,8 +80,10 @@ pub fn pages(pdf: Str) -> List<Page> {
   kids.map(kid => {
     check_names(kid, "/Type /Page /Parent /Contents")
     if whole_after(kid, "/Parent") != tree_id { panic("a page has the wrong parent") }
-    stream = after(file.object(whole_after(kid, "/Contents")), "\nstream\n")
-    paint(stream.trim_suffix("\nendstream"), size)
+
+    // Several streams count as one, so each begins in the state that the last one left.
+    links = tokens(after(kid, "/Contents").cut('>').0)
+    paint(links.chunks(3).map(link => file.stream(whole(link[0]))).join(""), size)
   })
 }
 
@@ -104,13 +110,18 @@ data Painter {
 }
 
 fn paint(operators: Str, size: Place) -> Page {
-  var painter = Painter { page: Page { size } }, operands = List<F64>()
+  var painter = Painter { page: Page { size } }, operands = List<F64>(), saved = List<Painter>()
   for line in operators.lines() {
     (before, rest) = line.cut('(')
     (string, tail) = (rest else "").cut(')')
     for token in tokens("{before} {tail else ""}") {
       if token.to_float() is some(operand) {
         operands.push(operand)
+      } else if token == "q" {
+        saved.push(painter)
+      } else if token == "Q" {
+        earlier = saved.pop() else panic("a Q has no q")
+        painter = Painter { ..earlier, page: painter.page }
       } else {
         painter.apply(token, operands, string)
         operands.clear()
@@ -197,5 +208,6 @@ fn is_inside(at: Place, low: Place, high: Place) -> Bool {
 // Each of Courier's letters takes 0.6 of its size.
 fn Painter.write(edit self, text: Str) {
   to = @pen + @direction * (0.6 * @font_size * F64(text.size))
-  @page.writings.push(Writing { text, baseline: Line { from: @pen, to } })
+  baseline = Line { from: @pen, to }
+  @page.writings.push(Writing { text, baseline, size: @font_size, is_black: @fill_level == 0.0 })
 }
