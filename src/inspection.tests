@@ -112,6 +112,8 @@ fn ruler_of(page: Page) -> List<Line> {
 
 fn lowest(line: Line) -> F64 { min(line.from.y, line.to.y) }
 
+fn highest(line: Line) -> F64 { max(line.from.y, line.to.y) }
+
 fn frame_of(page: Page) -> List<Line> {
   ruler = ruler_of(page)
   page.gray.filter(line => not ruler.has(line))
@@ -134,20 +136,35 @@ pub fn check_ruler(page: Page) {
   for i in 1..footer.size { expect footer[i - 1].to.x < footer[i].from.x }
 }
 
+fn lines_of(page: Page) -> List<Line> {
+  page.heavy + page.stitched + page.marked + page.medium + page.fine + page.gray + page.dashed
+}
+
 // Nothing is where the printer can't reach.
 pub fn check_margins(page: Page, margin: F64) {
   baselines = page.writings.map(writing => writing.baseline)
-  for line in page.heavy
-      + page.stitched
-      + page.marked
-      + page.medium
-      + page.fine
-      + page.gray
-      + page.dashed
-      + baselines {
+  for line in lines_of(page) + baselines {
     for end in [line.from, line.to] {
       expect margin <= end.x <= page.size.x - margin and margin <= end.y <= page.size.y - margin
     }
+  }
+}
+
+// The page is the plain one, drawn over a number. That's at the left of the 4 mm below the top
+// margin, and whatever else reaches that high is well to its right.
+pub fn check_number(page: Page, plain: Page, text: Str, margin: F64) {
+  number = page.writings[0]
+  expect page == Page { ..plain, writings: [number] + plain.writings }
+  expect number.text == text and number.is_black and 2.0 <= number.size <= 3.0
+
+  // Courier's letters reach no further than this below and above their baseline.
+  Line { from, to } = number.baseline
+  (bottom, top) = (from.y - 0.25 * number.size, from.y + 0.81 * number.size)
+  expect from.y == to.y and (from.x - margin - 4.0).abs() < tolerance
+  expect page.size.y - margin - 4.0 < bottom and top < page.size.y - margin
+  expect lines_of(plain).all(line => highest(line) < bottom)
+  for other in plain.writings {
+    expect highest(other.baseline) + other.size < bottom or other.baseline.from.x > to.x + 1.0
   }
 }
 

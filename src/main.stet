@@ -9,6 +9,7 @@ import system
 import ./commands { SyntaxError }
 import ./geometry { mm }
 import ./map_page
+import ./page_number
 import ./paper { Paper, Window }
 import ./pdf { Document, TooLong }
 import ./piece { Piece }
@@ -25,6 +26,7 @@ data Options {
   margin: Margin = 6,      // the edge that the printer can't reach, in millimeters
   overlap: Overlap = 10,   // how far neighboring sheets overlap, in millimeters
   plan: Bool,              // write no PDF, but each piece's report with its cut size
+  number: Bool,            // number the pages
 }
 
 // No paper is a meter wide. `Paper.window` says what fits on the chosen one.
@@ -44,7 +46,17 @@ type Failure =
 const too_long = Failure.unwritable("a PDF can't hold more than 10 GB")
 
 // The PDF that's on its way to standard output.
-type Printer { paper: Paper, window: Window, document: Document, piece_count: Int = 0 }
+type Printer {
+  paper: Paper,
+  window: Window,
+  is_numbered: Bool,
+  document: Document,
+  piece_count: Int = 0,
+}
+
+fn Printer.new(paper: Paper, window: Window, is_numbered: Bool) -> Printer {
+  Printer { paper, window, is_numbered, document: Document.new(paper, has_stamps: is_numbered) }
+}
 
 fn Printer.print(edit self, piece: Piece) {
   // The map is drawn first, and then each chosen sheet, once.
@@ -104,7 +116,17 @@ fn Printer.write_page(edit self, shapes: [Shape]) {
 }
 
 fn Printer.finish(edit self) {
+  if @is_numbered { @number_pages() }
   write(@document.finish() catch TooLong(_) { fail too_long })
+}
+
+// The pages went out before their total was known, so their numbers follow as stamps.
+fn Printer.number_pages(edit self) {
+  total = @document.page_count()
+  for index in 0..total {
+    label = page_number.label(index + 1, total, @paper, @window)
+    write(@document.add_stamp(index, [:label(label)]) catch TooLong(_) { fail too_long })
+  }
 }
 
 // This isn't buffered, so a page has left the program by the time it returns.
@@ -165,7 +187,7 @@ fn run(options: Options, window: Window) {
 
   claim never uses Stdout except [Printer.print, Printer.plan, Printer.finish]
 
-  var printer = Printer { paper: options.paper, window, document: Document.new(options.paper) }
+  var printer = Printer.new(options.paper, window, is_numbered: options.number)
   each_piece(options.file, piece => {
     if options.plan { printer.plan(piece) } else { printer.print(piece) }
   }) catch failure {

@@ -127,7 +127,7 @@ test "options that leave no room are refused" with scenarios {
 test "a piece's pages come out before the next piece has been sent" with scenarios {
   with_tool(() => {
     per_piece = page_count(run_command("cuff.txt").stdout)
-    process = start_command("")
+    process = start_command(each("", "--number"))
     for sent in 1..=3 {
       process.type_text(cuff)
       expect becomes_true(1s, () => page_count(process.stdout()) == sent * per_piece)
@@ -154,7 +154,7 @@ test "input with no pieces is refused" with scenarios {
 
 test "output that can't be written exits with 3" with scenarios {
   with_tool(() => {
-    process = start_command("cuff.txt")
+    process = start_command(each("cuff.txt", "cuff.txt --number"))
     process.close_output()
     expect process.wait_for_exit(1m) == 3
   })
@@ -566,5 +566,57 @@ test "a piece with no allowance above 0 has the pages that it always had" with s
     printed = run_command("", input: "units cm\npiece Tab\nallowance 0\n{drawing}end\n")
     expect printed.exit_code == 0 and printed.stderr == "1. Tab: 1 sheet\n"
     expect printed.stdout.bytes == tab_pdf
+  })
+}
+
+// Prints the input with and without numbers, and compares the two.
+fn check_numbering(input: Str, paper: Paper, margin: Int, overlap: Int) {
+  options = "--paper {paper.name} --margin {margin} --overlap {overlap}"
+  (plain, numbered) = (run_command(options, input), run_command("{options} --number", input))
+  expect plain.exit_code == 0 and numbered.exit_code == 0
+
+  (plain_pages, pages) = (viewer.pages(plain.stdout), viewer.pages(numbered.stdout))
+  expect pages.size == plain_pages.size
+  for i, page in pages {
+    inspection.check_number(page, plain_pages[i], "page {i + 1} of {pages.size}", F64(margin))
+  }
+}
+
+type Scribbles = List<Scribble> where 1 <= it.size <= 3
+
+test "each page shows its place and the total, and is otherwise the same" (
+  scribbles: Scribbles,
+  paper: Paper,
+  margin: Inset,
+  overlap: Inset,
+) with scenarios {
+  var input = "units mm\n"
+  for scribble in scribbles {
+    lines = scribble.map(((a, b)) => Line { from: place(a), to: place(b) })
+    input += "piece Sample\nallowance 5\nmove 0 0\nline 9 0\nline 0 9\nclose\n{strokes(lines)}end\n"
+  }
+
+  with_tool(() => check_numbering(input, paper, margin, overlap + 1))
+}
+
+test "so does each of over a thousand, on the narrowest sheets" with scenarios {
+  ring = "piece Ring\nmove 13000 0\narc 0 0 360\nend\n"
+  with_tool(() => check_numbering(cuff + ring + cuff, :a4, 56, 30))
+}
+
+test "after a mistake, the total is that of the earlier pieces" with scenarios {
+  with_tool(() => {
+    collar = "piece Collar\nmove 0 0\nline 9 9\n{each("", "oops\nend\n{cuff}")}"
+    failed = run_command("--number", input: cuff + cuff + collar)
+    expect failed.exit_code == 1
+    expect viewer.pages(failed.stdout).map(page => page.writings[0].text)
+      == ["page 1 of 4", "page 2 of 4", "page 3 of 4", "page 4 of 4"]
+  })
+}
+
+test "if no piece was finished, there's nothing to number" with scenarios {
+  with_tool(() => {
+    expect run_command("--number", input: "units cm\npiece Tab\nmove 0 0\nline 10 0\n")
+      == CommandResult { exit_code: 1, stderr: "tile: line 4: the piece above has no `end`\n" }
   })
 }

@@ -1,3 +1,4 @@
+import ./page_number
 import ./samples { a4_window, rectangle, texts }
 import ./tiling { Placement }
 
@@ -16,4 +17,20 @@ test "the outline is cut at the frame" {
     segment(point(200 * mm, high.y), high),
     segment(high, low),
   ])
+}
+
+// No grid has 10,000 columns or a row with four letters: a piece is at most 283 m across, and each
+// sheet adds at least 60 mm.
+test "a page number is clear of the longest neighbor's label, on any paper and margin" {
+  for paper in Paper.all {
+    for margin in 0..=1000 {
+      window = paper.window(margin * mm, mm) else continue
+      neighbor = side_label(paper.frame(window.width, window.height), :above, "join to ZZZ9999")
+      for digits in 1..=8 {
+        total = Int(10).pow(digits) - 1
+        number = page_number.label(total, total, paper, window)
+        expect number.at.x + number.width() + mm < neighbor.at.x - neighbor.width() / 2
+      }
+    }
+  }
 }
