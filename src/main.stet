@@ -26,7 +26,7 @@ data Options {
   margin: Margin = 6,      // the edge that the printer can't reach, in millimeters
   overlap: Overlap = 10,   // how far neighboring sheets overlap, in millimeters
   plan: Bool,              // write no PDF, but each piece's report with its cut size
-  number: Bool,            // number the pages
+  number: Bool,            // number the pages, and report which ones each piece has
 }
 
 // No paper is a meter wide. `Paper.window` says what fits on the chosen one.
@@ -52,6 +52,7 @@ type Printer {
   is_numbered: Bool,
   document: Document,
   piece_count: Int = 0,
+  page_count: Int = 0,  // A plan counts these too, though its document stays empty.
 }
 
 fn Printer.new(paper: Paper, window: Window, is_numbered: Bool) -> Printer {
@@ -96,14 +97,17 @@ fn Printer.print(edit self, piece: Piece) {
   @write_page(map_page.draw(best, spelled, @paper))
   for cell in best.in_reading_order() { @write_page(sheet_page.draw(best, cell, spelled, @paper)) }
 
-  io.print_error("{title}: {best.summary()}")
+  pages = @next_pages(best.sheet_count())
+  io.print_error("{title}: {best.summary()}{pages}")
 }
 
 // Reports what `print` would use, and how much fabric the piece takes.
 fn Printer.plan(edit self, piece: Piece) {
   title = @next_title(piece)
   (width, height) = piece.cut_size()
-  write("{title}: {tiling.fewest_sheets(piece, @window).summary()}; cut {width} x {height} mm\n")
+  best = tiling.fewest_sheets(piece, @window)
+  pages = @next_pages(best.sheet_count())
+  write("{title}: {best.summary()}; cut {width} x {height} mm{pages}\n")
 }
 
 fn Printer.next_title(edit self, piece: Piece) -> Text {
@@ -111,13 +115,22 @@ fn Printer.next_title(edit self, piece: Piece) -> Text {
   "{@piece_count}. {printf.replace_control_chars(piece.name)}"
 }
 
+// Counts a piece's map and sheets, and returns the end of its report.
+fn Printer.next_pages(edit self, sheet_count: Int) -> Text {
+  first = @page_count + 1
+  @page_count = first + sheet_count
+  if @is_numbered { "; pages {first} to {@page_count}" } else { "" }
+}
+
 fn Printer.write_page(edit self, shapes: [Shape]) {
   write(@document.add_page(shapes) catch TooLong(_) { fail too_long })
 }
 
-fn Printer.finish(edit self) {
+// Ends the output. A plan has no PDF to end, but may have a total.
+fn Printer.finish(edit self, reports_total: Bool) {
   if @is_numbered { @number_pages() }
   write(@document.finish() catch TooLong(_) { fail too_long })
+  if reports_total { write("{@page_count} pages in all\n") }
 }
 
 // The pages went out before their total was known, so their numbers follow as stamps.
@@ -192,12 +205,12 @@ fn run(options: Options, window: Window) {
     if options.plan { printer.plan(piece) } else { printer.print(piece) }
   }) catch failure {
     // The pieces before a mistake are whole, so they still make a PDF that can be printed.
-    if failure is not :unwritable(_) { printer.finish() }
+    if failure is not :unwritable(_) { printer.finish(reports_total: false) }
     fail failure
   }
 
   if printer.piece_count == 0 { fail Failure.no_pieces }
-  printer.finish()
+  printer.finish(reports_total: options.plan and options.number)
 }
 
 // Prints the failure, and returns its exit code.
