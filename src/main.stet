@@ -91,6 +91,21 @@ fn Printer.print(edit self, piece: Piece) {
 
   claim if fails { io.write_stdout failed or Document.add_page failed }
 
+  // The report names just the pages that the PDF gained, which are as many as a plan counts.
+  claim if succeeds {
+    @page_count == old @page_count + 1 + chosen.sheet_count()
+      and @document.page_count() == old @document.page_count() + 1 + chosen.sheet_count()
+      and io.print_error called
+  }
+
+  claim before io.print_error(line) {
+    if old @is_numbered {
+      line.ends_with(
+        "; pages {old @page_count + 1} to {old @page_count + 1 + chosen.sheet_count()}"
+      )
+    }
+  }
+
   title = @next_title(piece)
   spelled = spelling.for_paper(title)
   best = tiling.fewest_sheets(piece, @window)
@@ -103,6 +118,13 @@ fn Printer.print(edit self, piece: Piece) {
 
 // Reports what `print` would use, and how much fabric the piece takes.
 fn Printer.plan(edit self, piece: Piece) {
+  spec chosen = tiling.fewest_sheets(piece, old @window)
+  claim @page_count == old @page_count + 1 + chosen.sheet_count()
+  claim if succeeds and @is_numbered {
+    last write(line) returned _
+      and line.ends_with("; pages {old @page_count + 1} to {@page_count}\n")
+  }
+
   title = @next_title(piece)
   (width, height) = piece.cut_size()
   best = tiling.fewest_sheets(piece, @window)
@@ -128,6 +150,15 @@ fn Printer.write_page(edit self, shapes: [Shape]) {
 
 // Ends the output. A plan has no PDF to end, but may have a total.
 fn Printer.finish(edit self, reports_total: Bool) {
+  // The PDF doesn't end before its pages have their numbers.
+  claim before Document.finish {
+    if old @is_numbered { Printer.number_pages returned _ }
+  }
+
+  claim if succeeds and reports_total {
+    last write(line) returned _ and line == "{old @page_count} pages in all\n"
+  }
+
   if @is_numbered { @number_pages() }
   write(@document.finish() catch TooLong(_) { fail too_long })
   if reports_total { write("{@page_count} pages in all\n") }
@@ -135,6 +166,26 @@ fn Printer.finish(edit self, reports_total: Bool) {
 
 // The pages went out before their total was known, so their numbers follow as stamps.
 fn Printer.number_pages(edit self) {
+  // Each page in turn gets its place and the PDF's total, and nothing else.
+  claim before Document.add_stamp(document, index, shapes) {
+    index == Document.add_stamp.calls.size
+      and shapes is [:label(label)]
+      and label == page_number.label(index + 1, document.page_count(), old @paper, old @window)
+  }
+
+  claim before io.write_stdout(bytes) {
+    io.write_stdout.calls.size + 1 == Document.add_stamp.calls.size
+      and last Document.add_stamp returned stamp
+      and stamp.bytes == bytes
+  }
+
+  // No page is left out, and none is added.
+  claim if succeeds {
+    io.write_stdout.calls.size == @document.page_count() and io.write_stdout never failed
+  }
+
+  claim @document.page_count() == old @document.page_count()
+
   total = @document.page_count()
   for index in 0..total {
     label = page_number.label(index + 1, total, @paper, @window)
@@ -197,6 +248,15 @@ fn run(options: Options, window: Window) {
   claim before Printer.plan(used, piece) {
     used.window == window and last Reader.feed returned ended and ended == piece
   }
+
+  // Pages are numbered just if that was asked for, and the reports count from the PDF's last page.
+  claim if not options.number { Document.add_stamp never called }
+  claim before Printer.print(used, _) {
+    used.is_numbered == options.number and used.page_count == used.document.page_count()
+  }
+
+  claim before Printer.plan(used, _) { used.is_numbered == options.number }
+  claim before Printer.finish(used, _) { used.is_numbered == options.number }
 
   claim never uses Stdout except [Printer.print, Printer.plan, Printer.finish]
 
