@@ -31,7 +31,7 @@ None.
   the PDF once all of it is there. The text of the page numbers needs the total, so it comes at the
   end of the file, and each page refers ahead to its own.
 - A page number starts above the frame's left corner, level with the upper neighbor's label. Its type
-  is 3 mm, and shrinks from page 1000 or so to keep it within 30 mm, but never below 2 mm.
+  is 3 mm, and shrinks if the text would be wider than 30 mm, but never below 2 mm.
 - Sheets connect when they share a side, and a ring of them around a blank middle is connected.
 - A sheet whose only line is in its overlap is printed, though its neighbor has that line too.
 - Each blank sheet that's printed has to be needed, but they needn't be the fewest possible. So the

@@ -20,6 +20,7 @@ With no file, it reads standard input. It reports each piece on standard error:
 | `--margin MM` | 6 | the edge that the printer can't reach, in whole millimeters |
 | `--overlap MM` | 10 | how far neighboring sheets overlap, in whole millimeters |
 | `--plan` | | writes no PDF, only the report |
+| `--number` | | numbers the pages, and reports which ones each piece has |
 
 **To check before you print,** use `--plan`. As each piece ends, its report goes to standard output
 instead of standard error, with its cut size:
@@ -29,8 +30,17 @@ instead of standard error, with its cut size:
 That's the cutting line's width and height as drafted, before any turn, to the nearest millimeter,
 halves up. With no allowance, it measures all lines but the grain arrow.
 
+**To check that the stack is whole,** use `--number`. Every page, maps included, then says something
+like `page 7 of 56` at its top left, between the margin and the frame. Each piece's report ends with
+its pages, from its map to its last sheet. With `--plan` too, a run that succeeds ends by saying how
+much paper to load:
+
+    1. Pocket: 1 sheet; cut 180 x 255 mm; pages 1 to 2
+    2 pages in all
+
 It exits with 1 for a mistake in the pattern, with 2 for a bad option or input that can't be read,
-and with 3 if the output can't be written. After a mistake, the pieces before it still make a whole PDF.
+and with 3 if the output can't be written. After a mistake, the pieces before it still make a whole PDF,
+and its page numbers count only those.
 
 **To assemble a piece,** print at 100% and check the 50 mm ruler at the foot of a sheet. Lay the
 sheets out as the map shows. At each join, trim one sheet to its frame, lay that edge on the other's
@@ -153,6 +163,11 @@ for every run that doesn't panic:
   each chosen sheet.
 - Once a piece's `end` has been read, those writes return before another line is, unless the piece is
   refused as a mistake. With `--plan`, its report is made by then instead, and no page is.
+- With `--number`, the PDF isn't ended until a number has been written for each page in turn, with that
+  page's place and the PDF's total. It's black, and in type of 2 to 3 mm. Writing the numbers adds no
+  page. Without `--number`, none is written.
+- With `--number`, a printed piece's report ends with the first and last of the pages that were written
+  for it. A plan counts just as many pages for that piece.
 
 These are only tested:
 - The rest of reading the options and the commands: which of them are refused, byte-order marks, and
@@ -162,6 +177,8 @@ These are only tested:
 - Which lines are the stitching line, which width each edge gets, slivers, and which stitching lines
   are refused.
 - What `--plan` prints, and that a piece with no allowance has the same bytes as before.
+- That each page number shows on its own page, clear of the other labels, and moves or hides nothing.
+  Also that the bytes are the same as before without `--number`.
 - That files which print alone also print joined, at the same sizes.
 - Which characters of a name print, and how they're spelled.
 - The angle of each rotation, and where each offset puts the piece.

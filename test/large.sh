@@ -41,3 +41,15 @@ awk 'BEGIN {
   for (i = 0; i < 1000; i++) print "piece Gore\nmove 0 0\nline 400 0\nline 200", 300 + i, "\nclose\nend"
 }' > stream.txt
 check stream.txt 1000
+
+# Numbers the widest pieces and the stream, and checks the pages against the reports.
+cat widest.txt stream.txt | "$PROGRAM" --number > out.pdf 2> err
+pages=$(grep -c '/Type /Page ' out.pdf)
+seq -f "(page %.0f of $pages)" "$pages" > expected
+grep -o '(page [^)]*)' out.pdf | cmp - expected
+awk -v pages="$pages" '
+  $(NF - 2) != last + 1 { gaps++ }
+  { last = $NF }
+  END { exit gaps || last != pages }
+' err
+[ "$(tail -n 1 out.pdf)" = '%%EOF' ]
