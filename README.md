@@ -164,8 +164,8 @@ for every run that doesn't panic:
 - Once a piece's `end` has been read, those writes return before another line is, unless the piece is
   refused as a mistake. With `--plan`, its report is made by then instead, and no page is.
 - With `--number`, the PDF isn't ended until a number has been written for each page in turn, with that
-  page's place and the PDF's total. It's black, and in type of 2 to 3 mm. Writing the numbers adds no
-  page. Without `--number`, none is written.
+  page's place and the PDF's total. It's black, and in type of 2 to 3 mm for any total of up to eight
+  digits. Writing the numbers adds no page. Without `--number`, none is written.
 - With `--number`, a printed piece's report ends with the first and last of the pages that were written
   for it. A plan counts just as many pages for that piece.
 
