@@ -135,34 +135,33 @@ above 0, every line that you drew is heavy.
 
 ## What's proved, and what's tested
 
-Most of the proofs run from a piece's straight lines to the shapes on its pages. These are proved,
-for every run that doesn't panic:
-- The reader starts with no unit, and accepts no coordinate or width until it has one. Only a `units`
-  command sets or changes it.
+The program turns your commands into straight lines, lays those out on pages, and turns the pages into
+PDF. What's proved about a piece's size and shape covers only the middle step. The first and the last
+are tested. These are proved, for every run that doesn't crash:
+- No coordinate or width is accepted until there's a unit. Only a `units` command sets or changes it.
 - An allowance never moves, resizes or drops what was drawn: the stitching line and the markings are
   those very lines, and the grain arrow is unchanged. With no allowance above 0, the piece is exactly
   as it was drawn.
-- The cutting line is one closed line. That it never crosses or touches itself is checked on every
-  call, and it's proved that none gets past that check. The check itself is only tested.
+- A cutting line is one closed line. Each is checked as it's made, so that it never crosses or
+  touches itself. That check is only tested.
 - No rotation scales or mirrors a piece, apart from rounding each coordinate to the nearest micrometer.
 - The grain line gets the same rotation as all the other lines. Its arrow is that line, and two more
   from its tip.
 - The chosen tiling is one of those that are tried, and none of them has fewer sheets. Each of its
   sheets fills the paper inside the margin and the labels, and has the given overlap.
 - Every point of the outline or cutting line, the stitching line, the markings and the grain arrow
-  falls on a sheet that's chosen for printing. Only blank sheets are skipped, and every chosen sheet
-  is in the grid.
+  falls on a sheet that's chosen for printing. Only blank sheets are skipped.
 - Those sheets connect, side to side. Without any one of the blank ones, the rest would fall apart.
   Another route might still take fewer blanks.
 - Two of them that share a side get two joining marks. Each mark has exactly one partner at the same
   place on the pattern, which is on that neighbor.
 - A sheet's page has the whole part of each line that's on the sheet, with its ends rounded to the
   nearest micrometer, and a circle at each of its marks. They're all moved alike, and aren't scaled or
-  mirrored. Each kind of line has its own pen, which draws nothing else, and there's no other circle.
+  mirrored. Each kind of line has a style that nothing else uses, and there's no other circle.
 - Unless a write fails or the PDF reaches 10 GB, one page is written for the map, and then one for
   each chosen sheet.
-- Once a piece's `end` has been read, those writes return before another line is, unless the piece is
-  refused as a mistake. With `--plan`, its report is made by then instead, and no page is.
+- Unless a piece is refused as a mistake, its pages are written before the line after its `end` is
+  read. With `--plan`, no page is written.
 - With `--number`, the PDF isn't ended until a number has been written for each page in turn, with that
   page's place and the PDF's total. It's black, and in type of 2 to 3 mm for any total of up to eight
   digits. Writing the numbers adds no page. Without `--number`, none is written.
@@ -170,29 +169,32 @@ for every run that doesn't panic:
   for it. A plan counts just as many pages for that piece.
 
 These are only tested:
-- The rest of reading the options and the commands: which of them are refused, byte-order marks, and
-  the size of each unit. Also the shape of an arrowhead, and following curves to about 0.02 mm.
-- Where the cutting line runs, and that it leaves each edge's allowance. Random shapes are compared
-  with a slow model that rules it by hand, to 0.05 mm.
+- That each command draws what you typed, at its true size in each unit and not mirrored, and that
+  `allowance` does nothing but set a width. Curves are followed to about 0.02 mm.
+- Which options and commands are refused, byte-order marks, and the shape of an arrowhead.
+- That a piece with an allowance gets a cutting line, which goes around it and leaves each edge's
+  allowance. Random shapes are compared with a slow model that rules it by hand, to 0.05 mm.
 - Which lines are the stitching line, which width each edge gets, slivers, and which stitching lines
   are refused.
-- What `--plan` prints, and that a piece with no allowance has the same bytes as before.
+- What `--plan` prints and when, including its page ranges and total.
+- That a piece with no allowance has the same bytes as before there were allowances.
 - That each page number shows on its own page, clear of the other labels, and moves or hides nothing.
-  Also that the bytes are the same as before without `--number`.
+  Also that without `--number`, the bytes are the same as before there were page numbers.
 - That files which print alone also print joined, at the same sizes.
 - Which characters of a name print, and how they're spelled.
 - The angle of each rotation, and where each offset puts the piece.
 - The rest of a sheet: its ruler, frame, dashed lines and labels, and the crosses of its marks.
 - The assembly map.
-- Turning a page's shapes into PDF, how each pen looks, the paper sizes, and asking the viewer to
-  print at full size.
+- Turning each page into PDF at its true size, how each kind of line looks, the paper sizes, and
+  asking the viewer to print at full size.
+- That the input is read to its end or its first mistake, and that the PDF is then finished.
 - That the pages leave the program while its input is still open.
-- That a run ends, and doesn't panic, for pieces up to 200 m across. Arithmetic is checked as it
+- That a run ends, and doesn't crash, for pieces up to 200 m across. Arithmetic is checked as it
   runs, so an overflow would stop the program, and not print a wrong line.
 - That a piece with hundreds of separate marks takes seconds. Joining separate groups still takes
   time that grows with the square of the sheets, so thousands of those can take minutes.
 - That an allowance around 100,000 traced edges takes seconds. If they're long spikes packed side by
-  side, it can take a minute.
+  side, it can take minutes.
 - The exit code at 10 GB, by slow/too_long.sh, which has to be run by hand.
 
 Four tests cover the whole way to the paper. They read the PDF back, tape its sheets together by their
