@@ -87,3 +87,55 @@ real viewer or printer.
   a stalled output pipe, and input that's held open.
 - Outlines traced in up to 113,000 rounded or pixel-sized steps, with allowances, took at most 16 s.
   100,000 edges packed as 500 mm spikes took 130 s, but no real piece is like that.
+
+## 2027-01-08, of a4a5718
+
+A second look at the same code, where the review above didn't look. No new bug was found. Its two bugs
+are still there.
+
+### For the owner to decide
+
+None of these breaks a rule, but each could hurt a user, and exits with 0 and no warning. Lengths are
+millimeters.
+
+1. **Should a wide opening behind a narrow slit lose its cutting line?** This full-circle cape has a
+   160 mm neck and a 20 mm front opening: `allowance 15`, `move 80 10`, `line 700 10`,
+   `arc 0 0 358.363`, `line 80 -10`, `arc 0 0 -345.75`. Its cutting line is a plain disk. The slit is
+   filled, as README.md says, but so is the whole neck. Only the dashes show there, and cutting on
+   those leaves no allowance, though the map says "The allowance is included."
+2. **Should an allowance stop at a fold?** README.md says that a width of 0 "suits a fold". This V-neck
+   front has its fold at X = 0: `move 0 300`, `line 0 0`, `allowance 15`, `line 230 0`, `line 230 400`,
+   `line 80 440`, `close`. The neck's band ends square at (-13, 307.4), so it hangs 13 mm over the fold,
+   and `--plan` gives a width of 258 where the folded cloth needs 245.
+3. **Should a dot print?** `move 70 30`, `line 70 30` is a natural way to mark a dart's point or a
+   button. As NOTES.md says, it draws nothing, and the PDF is the same without it. README.md doesn't
+   say so.
+4. **Should a CR with no LF be refused in a comment?** A file whose lines end in CR alone, and whose
+   first is `# Hood`, is read as one comment. Joined between two others, with a newline after it, its
+   piece is left out, and the other two print.
+
+### What was tried
+
+The built program was run, and its PDFs were read with a new reader. There was still no real viewer or
+printer.
+
+- 3,000 curved shapes with mixed widths, such as bodices, gores and scallops, each drawn again from
+  another corner, backward, and with a sliver. The starting corner made no difference. The direction
+  made at most 0.4 mm, between the saw teeth that a 75 mm allowance gets on an inward curve of radius
+  20. The largest changes from a sliver came where it also turned the end of a curve.
+- About 1,900 curved shapes and 9,000 polygons on a grid, whose bands often just touch, against a model
+  of the bands and corners. Some were turned, or 99 m from zero. No cutting line was more than 0.1 mm
+  too far in or out.
+- Which stitching lines are refused. All 12,000 polygons with no sliver were judged rightly. Of 2,000
+  with one, 33 were accepted that would be refused without it, all where the two ends run within 1 mm
+  of each other, as NOTES.md allows. Of 120 refused curved shapes, one was sound: a taper like bug 1.
+- Labels on maps and sheets, in 60 mixes of paper, margin and overlap. None was in the margin or on
+  another label.
+- A named pipe that opens 70 s late or stalls for 330 s, non-blocking pipes, closed input and output,
+  and output appended to the input file. An interrupt, a hangup or a request to terminate ends the
+  program at once, never with exit 0, and leaves its PDF unfinished.
+- Repeated and malformed options, odd file names, 23 ways to write a number, and invisible and control
+  characters in names.
+- Time. A cloak in the wrong unit, a mark mistyped to 99 m, fringes, spirals, 10,000 curves, and
+  allowances wider than their curves' radius each took under 3 s, and a 200 m triangle took 5 s.
+  3,000 pieces on 43,000 numbered pages took 30 s, and an outline of a million lines took 42 s.
