@@ -730,3 +730,27 @@ test "an allowance may be replaced before any edge, and a short `line` home is a
     }
   })
 }
+
+test "the cutting line of an enclosed space counts in the tiling" with scenarios {
+  with_tool(() => {
+    input = "units cm\npiece Border\nallowance 1.5\nmove 0 0\nline 120 0\nline 120 120\n"
+      + "line 61 120\nline 61 110\nallowance 10\nline 110 110\nline 110 10\nline 10 10\n"
+      + "line 10 110\nline 59 110\nallowance 1.5\nline 59 120\nline 0 120\nclose\nend\n"
+    expect run_command("--plan --number", input) == CommandResult {
+      exit_code: 0,
+      stdout: "1. Border: 26 sheets, 9 skipped; cut 1230 x 1230 mm; pages 1 to 27\n"
+        + "27 pages in all\n",
+    }
+  })
+}
+
+test "so does that of a round one" with scenarios {
+  with_tool(() => {
+    input = "units cm\npiece Hem facing\nallowance 1.5\nmove 60 1\nline 68 1\n"
+      + "arc 0 0 358.315\nline 60 -1\nallowance 5\narc 0 0 -358.09\nend\n"
+    expect run_command("--plan", input) == CommandResult {
+      exit_code: 0,
+      stdout: "1. Hem facing: 32 sheets, 16 skipped; cut 1390 x 1390 mm\n",
+    }
+  })
+}
