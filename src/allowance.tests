@@ -154,6 +154,51 @@ test "so is that of a needle, whose corners are all but in line" {
   ruling.check_cutting_line(lines_of(cutting_line(edges)), bands_of(edges))
 }
 
+// A band of cloth with a row of windows, each behind a slit that its 5 mm allowance fills. The
+// sizes are of the spaces that the allowance leaves, in micrometers.
+fn with_windows(spaces: [(Int, Int)], turn: Turn) -> List<Edge> {
+  var corners: List<Point> = [point(0, 0)], x = 0, top = 0
+  for (width, height) in spaces {
+    (left, right, high) = (x + 20 * mm, x + 30 * mm + width, 30 * mm + height)
+    corners.extend([point(left, 0), point(left, high), point(right, high), point(right, 20 * mm)])
+    corners.extend([point(left + mm, 20 * mm), point(left + mm, 0)])
+    x = right
+    top = max(top, high + 20 * mm)
+  }
+
+  corners.extend([point(x + 20 * mm, 0), point(x + 20 * mm, top), point(0, top)])
+  with_widths(closed_line(corners.map(corner => turn.point(corner))), [5])
+}
+
+fn hole_areas(edges: [Edge]) -> List<F64> {
+  survey.loops_of(lines_of(cutting_line(edges)))[1..].map(hole => survey.area(hole)).sorted()
+}
+
+test "each enclosed space is cut out if it's large enough, however thin it is" (
+  seed: u64,
+  turn: Turn,
+) {
+  var rng = random.new(seed), spaces = List<(Int, Int)>(), expected = List<F64>()
+  for _ in 0..1 + rng.below(4) {
+    area = [20, 98, 102, 400, 5000][rng.below(5)]
+    width = [200, 3 * mm, 10 * mm, 70 * mm][rng.below(4)] + rng.below(100)
+    spaces.push((width, area * mm * mm / width))
+    if area >= 100 { expected.push(F64(area)) }
+  }
+
+  edges = either_way(with_windows(spaces, turn))
+  ruling.check_cutting_line(lines_of(cutting_line(edges)), bands_of(edges))
+
+  found = hole_areas(edges)
+  expect found.size == expected.size
+  for i, area in expected.sorted() { expect (found[i] / area - 1.0).abs() < 0.015 }
+}
+
+test "100 square millimeters is large enough" {
+  expect hole_areas(with_windows([(10_000, 10_000)], :upright)).size == 1
+  expect hole_areas(with_windows([(10_000, 9999)], :upright)).is_empty()
+}
+
 test "with any sliver, the cutting line is simple, leaves each allowance and doesn't stray" (
   seed: u64,
 ) {

@@ -42,11 +42,22 @@ fn corner(a: Band, b: Band) -> List<Line> {
   outline([at, end_a, past_a, past_b, end_b])
 }
 
-// A simple closed line that lies on these shapes and holds them all is their outer boundary.
+// The cutting lines lie on these shapes, and hold them and the piece. They hold no other space that
+// has room for a circle of 100 square millimeters, and cut out none that's smaller than that.
 pub fn check_cutting_line(around: [Line], ruled: [Band]) {
   corners = List.filled_by(ruled.size, i => corner(ruled[i], ruled[(i + 1) % ruled.size]))
   shapes = ruled.map(band => band.shape()) + corners
   survey.check_simple(around)
   expect places_on(around).all(at => shapes.any(shape => holds(shape, at, 0.05)))
   expect shapes.all(shape => places_on(shape).all(at => holds(around, at, 0.05)))
+  expect survey.loops_of(around)[1..].all(hole => survey.area(hole) > 99.999)
+
+  cloth = shapes + [ruled.map(band => band.edge)]
+  for at in survey.places_among(around) {
+    if cloth.any(shape => holds(shape, at, 0.0)) {
+      expect holds(around, at, 0.05)
+    } else if holds(around, at, 0.0) {
+      expect cloth.any(shape => holds(shape, at, 5.7))
+    }
+  }
 }

@@ -15,7 +15,18 @@ pub fn places_on(lines: [Line]) -> List<Place> {
   lines.flat_map(line => [0.0, 0.03, 0.3, 0.5, 0.8, 1.0].map(t => line.from.mix(line.to, t)))
 }
 
-// Whether a place is inside a closed line, or within `tolerance` of it.
+// Returns places all over the box around the lines.
+pub fn places_among(lines: [Line]) -> List<Place> {
+  var low = lines[0].from, high = lines[0].from
+  for line in lines {
+    low = low.min(line.to)
+    high = high.max(line.to)
+  }
+
+  List.filled_by(144, i => low + (high - low).times(vec2(F64(i % 12) + 0.5, F64(i / 12) + 0.5)) / 12.0)
+}
+
+// Whether a place is inside a closed line and none of its holes, or within `tolerance` of one.
 pub fn holds(around: [Line], at: Place, tolerance: F64) -> Bool {
   passed = around.count(line => {
     (line.from.y > at.y) != (line.to.y > at.y)
@@ -30,13 +41,33 @@ fn straddles(line: Line, other: Line) -> Bool {
   along.cross(other.from - line.from) * along.cross(other.to - line.from) < -1e-18
 }
 
-// Expects one closed line, which never crosses or touches itself.
-pub fn check_simple(around: [Line]) {
-  expect around.size >= 3
-  for i, line in around {
-    next = (i + 1) % around.size
-    expect line.to == around[next].from
-    expect around.count(other => line.distance_to(other.from) < 0.0001) == 2
-    expect not around.any(other => straddles(line, other) and straddles(other, line))
+// Splits a list of closed lines into each of them.
+pub fn loops_of(lines: [Line]) -> List<List<Line>> {
+  var loops = List<List<Line>>(), first = 0
+  for i, line in lines {
+    if line.to != lines[first].from { continue }
+    loops.push(copy lines[first..i + 1])
+    first = i + 1
+  }
+
+  expect first == lines.size
+  loops
+}
+
+pub fn area(around: [Line]) -> F64 {
+  around.sum(line => (line.from - around[0].from).cross(line.to - around[0].from)).abs() / 2.0
+}
+
+// Expects closed lines, none of which crosses or touches itself or another.
+pub fn check_simple(lines: [Line]) {
+  expect not lines.is_empty()
+  for around in loops_of(lines) {
+    expect around.size >= 3
+    for i in 1..around.size { expect around[i - 1].to == around[i].from }
+  }
+
+  for line in lines {
+    expect lines.count(other => line.distance_to(other.from) < 0.0001) == 2
+    expect not lines.any(other => straddles(line, other) and straddles(other, line))
   }
 }
