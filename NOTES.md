@@ -15,10 +15,10 @@ None.
 8. I can trust the ruler, the dashed lines and the map when I assemble a piece.
 9. If each of several files prints alone and ends in a newline, then joined in any order they print
    too, and every piece has the size that it has alone.
-10. The cutting line is one closed line that never crosses itself. Measured square out from any point
-    of an edge, it leaves at least that edge's allowance, to within 0.1 mm.
-11. An allowance never moves or resizes what I drew, and no part of the cutting line, the stitching
-    line or a marking is lost from the sheets.
+10. Every cutting line is closed, and never crosses or touches itself or another. Measured square out
+    from any point of an edge, they leave at least that edge's allowance, to within 0.1 mm.
+11. An allowance never moves or resizes what I drew, slivers included, and no part of a cutting line,
+    the stitching line or a marking is lost from the sheets.
 12. A piece with no allowance above 0 gives the same pages as it did before there were allowances,
     byte for byte.
 13. With `--number`, every page shows its own place in the PDF and the true total, and the reports
@@ -58,7 +58,8 @@ None.
   of each other, as they do at a sharp point. It needs three edges besides the sliver.
 - Only the gap at the start is a sliver. A tiny edge anywhere else has its own band and corners.
 - A crack of 0.002 mm or less between bands is filled, which moves the cutting line out by about
-  0.005 mm there.
+  0.005 mm there. So a space behind such a crack is enclosed. Two cutting lines that would touch are
+  parted in the same way.
 - The cutting line is in range if each of its coordinates is within 100 m of zero.
 - A marking may lie outside the cutting line. It's printed, but doesn't count toward the cut size.
 - The first mistake stops the run. A piece with no `end` and input with no pieces are mistakes. If no

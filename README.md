@@ -114,8 +114,8 @@ A width lasts until the next `allowance` or `end`. It's in the current unit, as 
 such as `5/8`, from 0 to 300 mm. Every piece starts at 0, which also suits a fold.
 
 The piece's first run of lines, up to the next `move`, is its **stitching line**, drawn in either
-direction. Later runs are **markings**, such as darts, and get no allowance. **So holes get none.**
-Each `allowance` needs an edge of the stitching line after it.
+direction. Later runs are **markings**, such as darts, and get no allowance. **So holes drawn as
+markings get none.** Each `allowance` needs an edge of the stitching line after it.
 
 If any edge has an allowance above 0, the stitching line has to end within 1 mm of its start, and
 mustn't cross or touch itself. With or without `close`, such a sliver counts as a corner, and not as an
@@ -128,6 +128,10 @@ that print for it. The **cutting line** is the outer boundary of the piece, its 
 - Where they can't meet, as when the width changes along a straight edge, the wider band ends square,
   and the narrower runs up to it.
 - Inward corners and tight curves leave no loops, and a slit that's narrower than its bands is filled.
+
+A space that these enclose but don't cover, such as a cape's neck behind a narrow front opening, gets
+its own closed cutting line if it's 100 square millimeters or more. That line is on the sheets and the
+map, and counts in the tiling, but doesn't change the cut size. A smaller space is filled.
 
 On the sheets and the map, **cut on the heavy line.** The stitching line has long black dashes, and
 the joining guides have short gray ones. Markings are thinner solid lines. In a piece with no allowance

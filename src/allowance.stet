@@ -1,6 +1,6 @@
-// Draws the cutting line around a stitching line. Each edge has a band on its outside, and one line
-// is led along all the bands' outer sides and around the corners between them. That line has loops
-// wherever bands overlap, so the cutting line is its outer boundary.
+// Draws the cutting lines of a stitching line. Each edge has a band on its outside, and one line is
+// led along all the bands' outer sides and around the corners between them. That line has loops
+// wherever bands overlap, so the cutting lines are the boundary of all that it winds around.
 import math { tau }
 import vectors { Vec2, vec2 }
 import ./boundary
@@ -16,7 +16,7 @@ pub data Edge { line: Segment, width: Int }
 const slack = 2.0
 
 // The edges have to be closed, and mustn't meet themselves, as the module stitching judges.
-pub fn cutting_line(drawn: [Edge]) -> List<Segment> {
+pub fn cutting_lines(drawn: [Edge]) -> List<List<Segment>> {
   claim boundary.is_sound(result)
 
   edges = counterclockwise(drawn)
@@ -33,12 +33,7 @@ pub fn cutting_line(drawn: [Edge]) -> List<Segment> {
   // all the corners together make one full turn.
   closing = Corner(edges[last], edges[0], tau - turned)
 
-  // An end that overshoots can stick out of that path, along with its band.
-  ends = [closing.before, closing.after].map(end => {
-    segment(closing.place(end.base), closing.place(end.outer))
-  })
-
-  boundary.outer(closed_line(path + closing.path()) + ends + closed_line(corners_of(edges)))
+  boundary.of([closed_line(path + closing.path()), closing.patch(), closed_line(corners_of(edges))])
 }
 
 fn counterclockwise(edges: [Edge]) -> List<Edge> {
@@ -93,6 +88,9 @@ fn Corner.path(self) -> List<Point> {
   overlap: List<Vec2<F64>> = [@before.outer, @before.base, @after.base, @after.outer]
   (@extension() else @step() else overlap).map(at => @place(at))
 }
+
+// Covers a sliver's corner. Where the ends overshoot, the path alone can leave out part of a band.
+fn Corner.patch(self) -> List<Segment> { closed_line(@path() + [@place(@after.base), @origin]) }
 
 // At an outward corner, both outer sides are extended until they meet, or as far as they may reach.
 // Returns none if extending can't make them meet.

@@ -13,6 +13,8 @@ fn either_way(edges: [Edge]) -> List<Edge> {
   each(copy edges, edges.reversed().map(edge => Edge { ..edge, line: edge.line.reversed() }))
 }
 
+fn cutting_line(edges: [Edge]) -> List<Segment> { cutting_lines(edges).join([]) }
+
 // The widths repeat, if there are fewer of them than edges.
 fn cut(corners: [(Int, Int)], widths: [Int]) -> List<Segment> {
   cutting_line(either_way(with_widths(polygon(corners).outline, widths)))

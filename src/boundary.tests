@@ -1,4 +1,3 @@
-import ./geometry { mm }
 import ./samples { Peg, polygon }
 import ./survey { holds, lines_of, places_on }
 import ./turn { Turn }
@@ -6,20 +5,38 @@ import ./turn { Turn }
 fn shape(corners: [(Int, Int)]) -> List<Segment> { polygon(corners).outline }
 
 test "overlapping shapes have one boundary" {
-  squares = shape([(0, 0), (4, 0), (4, 4), (0, 4)]) + shape([(2, 2), (2, 6), (6, 6), (6, 2)])
-  expect outer(squares) == shape([(0, 0), (4, 0), (4, 2), (6, 2), (6, 6), (2, 6), (2, 4), (0, 4)])
+  squares = [shape([(0, 0), (4, 0), (4, 4), (0, 4)]), shape([(2, 2), (2, 6), (6, 6), (6, 2)])]
+  expect of(squares) == [shape([(0, 0), (4, 0), (4, 2), (6, 2), (6, 6), (2, 6), (2, 4), (0, 4)])]
 }
 
-test "a bay is followed, unless it's closed off" {
+test "a small bay is followed, unless it's closed off" {
   cup = shape([(0, 0), (9, 0), (9, 9), (6, 9), (6, 3), (3, 3), (3, 9), (0, 9)])
-  expect outer(cup) == cup
-  expect outer(cup + [segment(point(2 * mm, 8 * mm), point(7 * mm, 8 * mm))])
-    == shape([(0, 0), (9, 0), (9, 9), (6, 9), (6, 8), (3, 8), (3, 9), (0, 9)])
+  expect of([cup]) == [cup]
+  expect of([cup, shape([(2, 8), (7, 8)])])
+    == [shape([(0, 0), (9, 0), (9, 9), (6, 9), (6, 8), (3, 8), (3, 9), (0, 9)])]
+}
+
+test "holes that touch each other or the outside at a point are parted" {
+  cells = [(1, 0), (0, 1), (2, 1), (1, 2), (3, 2), (2, 3)]
+  loops = of(cells.map(((x, y)) => {
+    segment(point(x * 20 * mm, y * 20 * mm), point((x + 1) * 20 * mm, (y + 1) * 20 * mm))
+      .bounds()
+      .edges()
+  }))
+
+  expect loops.size == 3
+  survey.check_simple(lines_of(loops.join([])))
+}
+
+test "a space behind a hairline crack is a hole" {
+  cup = shape([(0, 0), (90, 0), (90, 90), (60, 90), (60, 30), (30, 30), (30, 90), (0, 90)])
+  lid = segment(point(10 * mm, 70 * mm), point(60 * mm - each(0, 1, 2), 80 * mm)).bounds().edges()
+  expect of([cup, lid]).size == 2
 }
 
 test "a hairline crack is filled" {
   corners = [(0, 0), (9000, 0), (9000, 9000), (5001, 9000), (5000, 1000), (5000, 9000), (0, 9000)]
-  around = outer(closed_line(corners.map(((x, y)) => point(x, y))))
+  around = of([closed_line(corners.map(((x, y)) => point(x, y)))]).join([])
 
   // The lines on either side of its mouth are padded too.
   expect around.all(line => line.to.y == 0 or (line.to.y - 9000).abs() == finest)
@@ -43,7 +60,7 @@ test "the boundary of any tangle lies on it, holds all of it, and is simple afte
 ) {
   corners = pegs.map(peg => peg.point(pitch.micrometers)) + [point(-pitch.micrometers, 0)]
   tangle = closed_line(corners.map(corner => turn.point(corner)))
-  around = outer(tangle)
+  around = of([tangle]).join([])
   survey.check_simple(lines_of(around))
   survey.check_simple(lines_of(around.map(line => turn.segment(line))))
 

@@ -34,6 +34,13 @@ pub spec fn is_unbroken(lines: [Segment]) -> Bool {
   }
 }
 
+// Twice the area that a run of lines encloses. It's negative if they run clockwise.
+pub fn twice_area(lines: [Segment]) -> i128 {
+  var total = i128(0)
+  for line in lines { total += line.side_of(lines[0].from) }
+  total
+}
+
 pub fn Segment.reversed(self) -> Segment { segment(@to, @from) }
 
 // It's positive if `other` heads to the left of this line's heading, and 0 if they're parallel.

@@ -322,6 +322,23 @@ test "so do those of a panel with allowances and markings, each kind of line in 
   with_tool(() => check_drawing(drawing, expected, vec2(1.0, 1.0), paper, 6, 10))
 }
 
+test "so do those of a border, which has a cutting line inside it too" with scenarios {
+  drawing = "allowance 15\nmove 0 0\nline 900 0\nline 900 900\nline 460 900\nline 460 800\n"
+    + "line 800 800\nline 800 100\nline 100 100\nline 100 800\nline 440 800\nline 440 900\n"
+    + "line 0 900\nclose\n"
+  corners = drawing.lines().filter_map(line => {
+    [_, x, y] = line.words().list() else return none
+    vec2(try x.to_float(), try y.to_float())
+  })
+
+  expected = Pattern {
+    heavy: box(-15, -15, 915, 915) + box(115, 115, 785, 785),
+    stitched: ruling.outline(corners),
+  }
+
+  with_tool(() => check_drawing(drawing, expected, vec2(1.0, 1.0), :letter, 6, 10))
+}
+
 table Measure | word: Str {
   inch        | "in"
   centimeter  | "cm"

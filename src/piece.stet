@@ -2,8 +2,8 @@
 import ./geometry { Segment, divide_rounded, mm, point, segment }
 import ./turn { Turn }
 
-// With an allowance, the outline is the cutting line, and what was drawn is the stitching line and
-// the markings. Without one, all that was drawn is the outline.
+// With an allowance, the outline is the cutting lines, the outer one first, and what was drawn is
+// the stitching line and the markings. Without one, all that was drawn is the outline.
 pub data Piece {
   name: Text,
   outline: List<Segment>,

@@ -152,10 +152,14 @@ spec fn Draft.has_no_allowance(self) -> Bool {
   every _, width in @widths { width == 0 }
 }
 
-// Adds the cutting line, if any edge has an allowance.
+// Adds the cutting lines, if any edge has an allowance.
 fn Draft.finish(take self) -> Piece {
   claim if succeeds { is_as_drawn(result, old self) }
-  claim if succeeds and not result.stitching.is_empty() { boundary.is_sound(result.outline) }
+  claim if succeeds and not result.stitching.is_empty() {
+    any loops: List<List<Segment>> {
+      boundary.is_sound(loops) and result.outline == loops.flat_map(closed => closed)
+    }
+  }
 
   // Without an allowance above 0, nothing is added or restyled.
   claim if succeeds and (old self).has_no_allowance() { result == old @piece }
@@ -167,7 +171,7 @@ fn Draft.finish(take self) -> Piece {
 
   Piece {
     name: @piece.name,
-    outline: cutting_line(edges),
+    outline: cutting_lines(edges),
     stitching: @piece.outline[..run],
     markings: @piece.outline[run..],
     grain: @piece.grain,
@@ -194,12 +198,12 @@ fn Draft.edges(self, run: Size) -> List<Edge> {
   edges
 }
 
-fn cutting_line(edges: [Edge]) -> List<Segment> {
+fn cutting_lines(edges: [Edge]) -> List<Segment> {
   lines = edges.map(edge => edge.line)
   if not stitching.is_closed(lines) { fail DrawingError.not_closed }
   if stitching.meets_itself(lines) { fail DrawingError.meets_itself }
 
-  around = allowance.cutting_line(edges)
+  around = allowance.cutting_lines(edges).flat_map(closed => closed)
   if around.any(line => max(line.to.x.abs(), line.to.y.abs()) > max_coordinate) {
     fail DrawingError.cut_out_of_range
   }

@@ -61,8 +61,4 @@ fn Corner.excuses(self, earlier: Int, later: Int, edges: [Segment]) -> Bool {
 }
 
 // Whether the piece is on the line's right.
-pub fn is_clockwise(edges: [Segment]) -> Bool {
-  var twice_area = i128(0)
-  for edge in edges { twice_area += edge.side_of(edges[0].from) }
-  twice_area < 0
-}
+pub fn is_clockwise(edges: [Segment]) -> Bool { geometry.twice_area(edges) < 0 }

@@ -23,7 +23,10 @@ pub fn places_among(lines: [Line]) -> List<Place> {
     high = high.max(line.to)
   }
 
-  List.filled_by(144, i => low + (high - low).times(vec2(F64(i % 12) + 0.5, F64(i / 12) + 0.5)) / 12.0)
+  List.filled_by(
+    144,
+    i => low + (high - low).times(vec2(F64(i % 12) + 0.5, F64(i / 12) + 0.5)) / 12.0,
+  )
 }
 
 // Whether a place is inside a closed line and none of its holes, or within `tolerance` of one.
