@@ -771,3 +771,28 @@ test "so does that of a round one" with scenarios {
     }
   })
 }
+
+test "an arc's end may be typed, rounded either way" with scenarios {
+  with_tool(() => {
+    input = "units mm\npiece Gore\nallowance 15\nmove 0 0\nline 500 0\narc 0 0 45\n"
+      + "line 353.6 353.6\nclose\nend\nunits mm\npiece Gore lining\nallowance 15\n"
+      + "move 0 0\nline 500 0\narc 0 0 45\nline 353.6 353.5\nclose\nend\n"
+    expect run_command("--plan", input) == CommandResult {
+      exit_code: 0,
+      stdout: "1. Gore: 5 sheets, 1 skipped; cut 547 x 390 mm\n"
+        + "2. Gore lining: 5 sheets, 1 skipped; cut 547 x 390 mm\n",
+    }
+  })
+}
+
+test "so may one where the allowance changes, in a piece with two slivers" with scenarios {
+  with_tool(() => {
+    input = "units cm\npiece Hemmed gore\nallowance 1.5\nmove 20 0\nline 80 0\nallowance 5\n"
+      + "arc 0 0 40\nline 61.28 51.42\nallowance 1.5\nline 15.32 12.86\narc 0 0 -40\n"
+      + "close\nend\n"
+    expect run_command("--plan", input) == CommandResult {
+      exit_code: 0,
+      stdout: "1. Hemmed gore: 9 sheets, 3 skipped, turned 90 degrees; cut 718 x 573 mm\n",
+    }
+  })
+}

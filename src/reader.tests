@@ -217,3 +217,9 @@ test "a cape's neck has a cutting line, though its front opening is filled" {
   expect cape.outline.any(line => line.is_near(point(-65_623, 0), 100))
   expect cape.cut_size() == (1430, 1430)
 }
+
+test "typing an arc's end leaves a gore as it was" {
+  typed = each("", "line 353.6 353.6;", "line 353.6 353.5;")
+  gore = read_one("allowance 15; move 0 0; line 500 0; arc 0 0 45; {typed} close")
+  expect gore.cut_size() == (547, 390)
+}
