@@ -1,5 +1,10 @@
+import math { tau }
+import random
+import ./drafting { Side, random_slip, toward }
 import ./geometry { point }
+import ./ruling
 import ./samples
+import ./survey { holds, lines_of, places_on }
 import ./tiling
 
 // Reads commands that have semicolons between them, after a first line of `units mm`.
@@ -222,4 +227,44 @@ test "typing an arc's end leaves a gore as it was" {
   typed = each("", "line 353.6 353.6;", "line 353.6 353.5;")
   gore = read_one("allowance 15; move 0 0; line 500 0; arc 0 0 45; {typed} close")
   expect gore.cut_size() == (547, 390)
+}
+
+// A star with blunt and sharp corners, both outward and inward. Most of its sides are arcs.
+fn random_star(edit rng: random.Rng) -> List<Side> {
+  var sides = List<Side>()
+  count = 3 + rng.below(6)
+  for i in 0..count {
+    to = toward(tau * F64(i) / F64(count)) * [300.0, 424.0, 1200.0][rng.below(3)]
+    side = Side { to, width: [15, 15, 40, if i == 0 { 5 } else { 0 }][rng.below(4)] }
+    arc = Side { ..side, sweep: [-6.0, -2.0, 2.0, 6.0][rng.below(4)], slip: random_slip(edit rng) }
+    sides.push(if rng.below(4) == 0 { side } else { arc })
+  }
+
+  sides
+}
+
+test "typing the ends of any arcs prints them, and leaves ordinary corners" (seed: u64) {
+  var rng = random.new(seed)
+  sides = random_star(edit rng)
+  start = sides[sides.size - 1].to
+  piece = read_one(drafting.commands(start, sides) + ["", "; close"][rng.below(2)])
+  untyped = read_one(drafting.commands(start, sides.map(side => Side { ..side, slip: none })))
+
+  (around, ordinary) = (lines_of(piece.outline), lines_of(untyped.outline))
+  survey.check_simple(around)
+  expect around.all(line => holds(ordinary, line.to, 2.5))
+  expect ordinary.all(line => holds(around, line.to, 2.5))
+
+  // Each line that isn't a sliver has its side's allowance.
+  stitched = lines_of(piece.stitching)
+  var widths = List<F64>(), done = 0
+  for line in stitched {
+    widths.push(if line.length() > 1.0 { F64(sides[done].width) } else { 0.0 })
+    if done < sides.size and (line.to - sides[done].end()).length() < 0.003 { done += 1 }
+  }
+
+  expect done == sides.size
+  for band in ruling.bands(stitched, widths) {
+    expect band.edge.length() <= 1.0 or places_on(band.shape()).all(at => holds(around, at, 0.05))
+  }
 }
