@@ -50,13 +50,18 @@ None.
   grain arrow is optional. It has at most one, of 1 mm or more.
 - A width is rounded to micrometers too. A fraction is two whole numbers, so 1⅛ is written `9/8`.
 - Even `allowance 0` needs an edge of the stitching line after it, and a sliver isn't one. An
-  `allowance` that another replaces before any edge is no mistake, and the later one counts.
+  `allowance` that another replaces before any edge is no mistake, and the later one counts. In a
+  piece with no allowance above 0, a short line after an arc does count as an edge, to keep rule 12.
 - A `line` of 1 mm or less back to the start is a sliver, just as `close` would be. The last short
   line of a curve is always an edge.
 - A line of no length draws nothing, so it doesn't begin the stitching line.
-- Where there's a sliver, the stitching line's two ends may cross for as far as they run within 1 mm
-  of each other, as they do at a sharp point. It needs three edges besides the sliver.
-- Only the gap at the start is a sliver. A tiny edge anywhere else has its own band and corners.
+- Where there's a sliver, the sides that it joins may cross for as far as they run within 1 mm of each
+  other, as they do at a sharp point. The stitching line needs three edges besides its slivers.
+- A `line` is straight after an `arc` if no other `line`, even one of no length, and no `move`, `curve`
+  or `close` comes between them.
+- Whether the stitching line is closed goes by where it's drawn to. So a sliver after an arc and one at
+  the start can be in a row. They then make one corner, whose sides may cross for as far as they run
+  within its width, of up to 2 mm.
 - A crack of 0.002 mm or less between bands is filled, which moves the cutting line out by about
   0.005 mm there. So a space behind such a crack is enclosed. Two cutting lines that would touch are
   parted in the same way.

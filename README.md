@@ -119,7 +119,8 @@ markings get none.** Each `allowance` needs an edge of the stitching line after 
 
 If any edge has an allowance above 0, the stitching line has to end within 1 mm of its start, and
 mustn't cross or touch itself. With or without `close`, such a sliver counts as a corner, and not as an
-edge or a crossing. The cutting line has to stay within 100 m of zero.
+edge or a crossing. So does each `line` of 1 mm or less straight after an `arc`, which lets you type
+an arc's end rounded. Other tiny edges stay edges. The cutting line has to stay within 100 m of zero.
 
 Each edge gets a band of its width on the outside, and a curve counts as the short straight lines
 that print for it. The **cutting line** is the outer boundary of the piece, its bands and their corners:

@@ -1,7 +1,6 @@
 // Draws the cutting lines of a stitching line. Each edge has a band on its outside, and one line is
 // led along all the bands' outer sides and around the corners between them. That line has loops
 // wherever bands overlap, so the cutting lines are the boundary of all that it winds around.
-import math { tau }
 import vectors { Vec2, vec2 }
 import ./boundary
 import ./curves { vector }
@@ -20,29 +19,20 @@ pub fn cutting_lines(drawn: [Edge]) -> List<List<Segment>> {
   claim boundary.is_sound(result)
 
   edges = counterclockwise(drawn)
-  last = edges.size - 1
-  var path = List<Point>(), turned = 0.0
-  for i in 0..last {
-    (line, next) = (edges[i].line, edges[i + 1].line)
-    angle = F64(line.cross(next)).atan2(F64(line.dot(next)))
-    path += Corner(edges[i], edges[i + 1], angle).path()
-    turned += angle
+  lines = edges.map(edge => edge.line)
+  var path = List<Point>(), patches = List<List<Segment>>()
+  for i, is_outward in stitching.outward_corners(lines) {
+    corner = Corner(edges[i], edges[(i + 1) % edges.size], is_outward)
+    path += corner.path()
+    if corner.is_sliver() { patches.push(corner.patch()) }
   }
 
-  // Across a sliver, the two edges' headings can't tell a blunt point from the end of a slit. But
-  // all the corners together make one full turn.
-  closing = Corner(edges[last], edges[0], tau - turned)
-
-  boundary.of([closed_line(path + closing.path()), closing.patch(), closed_line(corners_of(edges))])
+  boundary.of([closed_line(path)] + patches + [stitching.bridged(lines)])
 }
 
 fn counterclockwise(edges: [Edge]) -> List<Edge> {
   if not stitching.is_clockwise(edges.map(edge => edge.line)) { return copy edges }
   edges.reversed().map(edge => Edge { ..edge, line: edge.line.reversed() })
-}
-
-fn corners_of(edges: [Edge]) -> List<Point> {
-  edges.map(edge => edge.line.from) + [edges[edges.size - 1].line.to]
 }
 
 // One end of a band. It runs from `base` on the stitching line to `outer`, and `heading` is the
@@ -55,8 +45,7 @@ fn BandEnd.extended(self, by: F64) -> Vec2<F64> { @outer + @heading * by }
 // bases are the same, except at a sliver.
 data Corner { origin: Point, before: BandEnd, after: BandEnd, is_outward: Bool, reach: F64 }
 
-// `angle` is how far the stitching line turns to the left there.
-fn Corner.new(before: Edge, after: Edge, angle: F64) -> Corner {
+fn Corner.new(before: Edge, after: Edge, is_outward: Bool) -> Corner {
   (arriving, leaving) = (heading(before.line), heading(after.line))
   base = vector(after.line.from) - vector(before.line.to)
   Corner {
@@ -67,10 +56,12 @@ fn Corner.new(before: Edge, after: Edge, angle: F64) -> Corner {
       heading: arriving,
     },
     after: BandEnd { base, outer: base + right_of(leaving) * F64(after.width), heading: -leaving },
-    is_outward: angle > 0.0,
+    is_outward,
     reach: F64(2 * max(before.width, after.width)),
   }
 }
+
+fn Corner.is_sliver(self) -> Bool { @before.base != @after.base }
 
 fn heading(line: Segment) -> Vec2<F64> {
   (vector(line.to) - vector(line.from)).normalize() else panic("an edge has a length")

@@ -33,11 +33,12 @@ type Draft {
   widths: Map<Int, Int> = Map(),  // Each allowance, by how many lines were drawn before it.
   first_run: Size? = none,        // How many lines the first run has, once a `move` has ended it.
   last_curve_end: Size = 0,       // How many it had after its latest curve.
+  arc_slivers: Set<Int> = Set(),  // The position of each sliver that follows an arc.
 }
   claim @piece.stitching.is_empty() and @piece.markings.is_empty()
 
 // `start` is where the last `move` put the pen, which `close` goes back to.
-type Pen { start: Point, at: Point }
+type Pen { start: Point, at: Point, is_at_arc_end: Bool = false }
 
 pub fn Reader.new() -> Reader {
   claim result.unit is none
@@ -96,11 +97,14 @@ fn Draft.draw(edit self, drawing: Drawing) {
       if @first_run is none and not @piece.outline.is_empty() { @first_run = @piece.outline.size }
       @pen = Pen { start: to, at: to }
     }
-    :line(to) => @line_to(to)
+    :line(to) => @rule_to(to)
     :curve(control_1, control_2, to) =>
       @follow(curves.bezier(@placed_pen().at, control_1, control_2, to))
-    :arc(center, sweep) => @follow(curves.arc(@placed_pen().at, center, sweep))
-    :close => @line_to(@placed_pen().start)
+    :arc(center, sweep) => {
+      @follow(curves.arc(@placed_pen().at, center, sweep))
+      @pen = Pen { ..@placed_pen(), is_at_arc_end: true }
+    }
+    :close => @rule_to(@placed_pen().start)
     :grain(tail, tip) => @set_grain(segment(tail, tip))
     :allowance(width) => @widths[@piece.outline.size] = width
   }
@@ -122,7 +126,17 @@ fn Draft.line_to(edit self, to: Point) {
 
   pen = @placed_pen()
   if to != pen.at { @piece.outline.push(segment(pen.at, to)) }
-  @pen = Pen { ..pen, at: to }
+  @pen = Pen { start: pen.start, at: to }
+}
+
+// Draws a `line` or a `close`. An arc's end can only be typed rounded, which leaves a sliver.
+fn Draft.rule_to(edit self, to: Point) {
+  pen = @placed_pen()
+  if pen.is_at_arc_end and to != pen.at and to.is_near(pen.at, stitching.longest_sliver) {
+    @arc_slivers.add(@piece.outline.size)
+  }
+
+  @line_to(to)
 }
 
 fn Draft.follow(edit self, curve: [Vec2<F64>]) {
@@ -165,9 +179,12 @@ fn Draft.finish(take self) -> Piece {
   claim if succeeds and (old self).has_no_allowance() { result == old @piece }
 
   run = @first_run else @piece.outline.size
-  edges = @edges(run)
-  if @widths.any((first_edge, _) => first_edge >= edges.size) { fail DrawingError.unused_allowance }
+  end = @end_of_edges(run)
+  if @widths.any((first_line, _) => first_line >= end) { fail DrawingError.unused_allowance }
+
+  edges = @edges(end)
   if edges.all(edge => edge.width == 0) { return @piece }
+  if not stitching.is_closed(@piece.outline[..run]) { fail DrawingError.not_closed }
 
   Piece {
     name: @piece.name,
@@ -178,30 +195,40 @@ fn Draft.finish(take self) -> Piece {
   }
 }
 
-// Returns the stitching line's edges, which are the first `run` lines, less any sliver.
-fn Draft.edges(self, run: Size) -> List<Edge> {
-  claim if @has_no_allowance() {
-    every edge in result { edge.width == 0 }
-  }
-
+// Returns how many of the stitching line's `run` lines are left without the slivers at its end.
+fn Draft.end_of_edges(self, run: Size) -> Int {
   (start, last) = (@piece.outline[0].from, @piece.outline[run - 1])
   ends_in_sliver = run > @last_curve_end
     and last.to == start
     and last.from.is_near(start, stitching.longest_sliver)
 
+  var end = if ends_in_sliver { run - 1 } else { run }
+
+  // A piece with no allowance above 0 isn't refused over a sliver after an arc.
+  if @widths.any((_, width) => width > 0) {
+    while @arc_slivers.has(end - 1) { end -= 1 }
+  }
+
+  end
+}
+
+// Returns the stitching line's edges, which are the lines before `end`, less the slivers.
+fn Draft.edges(self, end: Int) -> List<Edge> {
+  claim if @has_no_allowance() {
+    every edge in result { edge.width == 0 }
+  }
+
   var edges = List<Edge>(), width = 0
-  for i, line in @piece.outline[..if ends_in_sliver { run - 1 } else { run }] {
+  for i, line in @piece.outline[..end] {
     width = @widths.get(i) else width
-    edges.push(Edge { line, width })
+    if not @arc_slivers.has(i) { edges.push(Edge { line, width }) }
   }
 
   edges
 }
 
 fn cutting_lines(edges: [Edge]) -> List<Segment> {
-  lines = edges.map(edge => edge.line)
-  if not stitching.is_closed(lines) { fail DrawingError.not_closed }
-  if stitching.meets_itself(lines) { fail DrawingError.meets_itself }
+  if stitching.meets_itself(edges.map(edge => edge.line)) { fail DrawingError.meets_itself }
 
   around = allowance.cutting_lines(edges).flat_map(closed => closed)
   if around.any(line => max(line.to.x.abs(), line.to.y.abs()) > max_coordinate) {

@@ -229,6 +229,38 @@ test "typing an arc's end leaves a gore as it was" {
   expect gore.cut_size() == (547, 390)
 }
 
+const quarter = "move 0 0; line 500 0; arc 0 0 90"
+
+test "only the one line of up to 1 mm that's straight after an arc is a sliver" {
+  between = each("", "allowance 15;", "grain 9 9 9 30; units mm;")
+  expect read_one("allowance 15; {quarter}; {between} line 0 501; close").cut_size() == (530, 530)
+
+  // Each of these ends in a tiny edge, which `close` doubles back along.
+  spur = each(
+    "{quarter}; line 0 501.001",
+    "{quarter}; line 0 500.1; line 0 500.2",
+    "{quarter}; line 0 500; line 0 500.2",
+    "move 0 0; line 500 0; curve 500 300 300 500 0 500; line 0 500.2",
+    "move 0 0; line 500 0; line 0 500; line 0 500.2",
+  )
+  expect read_one("allowance 15; {spur}; close") fails DrawingError.meets_itself
+}
+
+test "a line is closed or not by where its last sliver ends" {
+  expect read_one(
+    "allowance 9; move 0 498.2; line 0 0; line 500 0; arc 0 0 90; line 0 499.1"
+  ) succeeds
+  expect read_one(
+    "allowance 9; move 0 499.1; line 0 0; line 500 0; arc 0 0 90; line 0 500.9"
+  ) fails DrawingError.not_closed
+}
+
+test "a sliver after an arc doesn't use an allowance, but a piece that has none isn't refused" {
+  expect read_one("{quarter}; line 0 501; allowance 5; close").cut_size() == (505, 501)
+  expect read_one("{quarter}; allowance 5; line 0 501") fails DrawingError.unused_allowance
+  expect read_one("{quarter}; allowance 0; line 0 501") == read_one("{quarter}; line 0 501")
+}
+
 // A star with blunt and sharp corners, both outward and inward. Most of its sides are arcs.
 fn random_star(edit rng: random.Rng) -> List<Side> {
   var sides = List<Side>()
