@@ -300,3 +300,12 @@ test "typing the ends of any arcs prints them, and leaves ordinary corners" (see
     expect band.edge.length() <= 1.0 or places_on(band.shape()).all(at => holds(around, at, 0.05))
   }
 }
+
+test "a sliver at a square inward corner doesn't slit the allowance" {
+  piece = read_one(
+    "move 50 100; line 50 0; line 0 0; line 0 200; line 150 200; line 150 100; allowance 40;"
+      + "line 50.1 100; close"
+  )
+  expect piece.outline
+    == samples.polygon([(0, 0), (50, 0), (50, 60), (150, 60), (150, 200), (0, 200)]).outline
+}
