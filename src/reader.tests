@@ -1,5 +1,6 @@
 import math { tau }
 import random
+import vectors { vec2 }
 import ./drafting { Side, random_slip, toward }
 import ./geometry { point }
 import ./ruling
@@ -308,4 +309,42 @@ test "a sliver at a square inward corner doesn't slit the allowance" {
   )
   expect piece.outline
     == samples.polygon([(0, 0), (50, 0), (50, 60), (150, 60), (150, 200), (0, 200)]).outline
+}
+
+test "no sliver at a square inward corner lets the cutting line into the wider allowance" (
+  seed: u64,
+  is_after_arc: Bool,
+  is_wider_first: Bool,
+) {
+  // An L, turned and perhaps mirrored, whose inward corner is at zero. The side that leaves that
+  // corner may be drawn in several lines.
+  var rng = random.new(seed)
+  across = toward([0.0, rng.float() * tau][rng.below(2)])
+  up = vec2(-across.y, across.x) * [1.0, -1.0][rng.below(2)]
+  (wider, narrower) = ([5, 40, 300][rng.below(3)], [0, 0, 1][rng.below(3)])
+  (arriving, leaving) = if is_wider_first { (wider, narrower) } else { (narrower, wider) }
+
+  steps = if is_wider_first { [1, 30][rng.below(2)] } else { 1 }
+  away =
+    List.filled_by(steps, i => Side { to: up * (-900.0 * F64(i + 1) / F64(steps)), width: leaving })
+  around = [(-900.0, -900.0), (-900.0, 900.0), (900.0, 900.0), (900.0, 0.0)].map(((x, y)) => Side {
+    to: across * x + up * y,
+    width: 0,
+  })
+
+  back = Side { to: vec2(0.0, 0.0), width: arriving, slip: random_slip(edit rng) }
+  drawing = if is_after_arc {
+    drafting.commands(
+      around[3].to,
+      [Side { ..back, sweep: [-0.6, 0.6][rng.below(2)] }] + away + around,
+    )
+  } else {
+    drafting.commands(back.to, away + around + [back])
+  }
+
+  cut = lines_of(read_one(drawing).outline)
+  survey.check_simple(cut)
+  expect holds(cut, back.to, 0.0)
+  expect cut.all(line => line.distance_to(back.to) > F64(wider) - 1.1)
+  expect cut.any(line => line.distance_to(back.to) < F64(wider) + 1.5)
 }
