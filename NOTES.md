@@ -62,7 +62,10 @@ None.
 - Whether the stitching line is closed goes by where it's drawn to. So a sliver after an arc and one at
   the start can be in a row. They then make one corner, whose sides may cross for as far as they run
   within its width, of up to 2 mm.
-- A crack of 0.002 mm or less between bands is filled, which moves the cutting line out by about
+- At a sliver, the space between the end of a band and the stitching line is a slit, and is filled, if
+  it's nowhere over 2 mm wider than the sliver is long. A wider one is the notch of an ordinary inward
+  corner, and stays, as any notch does where there's no sliver.
+ 0.002 mm or less between bands is filled, which moves the cutting line out by about
   0.005 mm there. So a space behind such a crack is enclosed. Two cutting lines that would touch are
   parted in the same way.
 - The cutting line is in range if each of its coordinates is within 100 m of zero.

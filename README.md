@@ -129,6 +129,7 @@ that print for it. The **cutting line** is the outer boundary of the piece, its 
 - Where they can't meet, as when the width changes along a straight edge, the wider band ends square,
   and the narrower runs up to it.
 - Inward corners and tight curves leave no loops, and a slit that's narrower than its bands is filled.
+  So is one that a sliver would open through an allowance.
 
 A space that these enclose but don't cover, such as a cape's neck behind a narrow front opening, gets
 its own closed cutting line if it's 100 square millimeters or more. That line is on the sheets and the

@@ -14,6 +14,10 @@ pub data Edge { line: Segment, width: Int }
 // could open a crack between two bands that only just overlap.
 const slack = 2.0
 
+// A slit may widen by this much from its sliver, since a sliver or an arc tilts its sides a little.
+// Anything that opens wider is the notch of an ordinary inward corner.
+const slit_flare = F64(2 * stitching.longest_sliver)
+
 // The edges have to be closed, and mustn't meet themselves, as the module stitching judges.
 pub fn cutting_lines(drawn: [Edge]) -> List<List<Segment>> {
   claim boundary.is_sound(result)
@@ -23,8 +27,9 @@ pub fn cutting_lines(drawn: [Edge]) -> List<List<Segment>> {
   var path = List<Point>(), patches = List<List<Segment>>()
   for i, is_outward in stitching.outward_corners(lines) {
     corner = Corner(edges[i], edges[(i + 1) % edges.size], is_outward)
-    path += corner.path()
-    if corner.is_sliver() { patches.push(corner.patch()) }
+    turn = corner.path(edges, i)
+    path += turn
+    if corner.is_sliver() { patches.push(corner.patch(turn)) }
   }
 
   boundary.of([closed_line(path)] + patches + [stitching.bridged(lines)])
@@ -38,6 +43,8 @@ fn counterclockwise(edges: [Edge]) -> List<Edge> {
 // One end of a band. It runs from `base` on the stitching line to `outer`, and `heading` is the
 // unit vector that the band would be extended along.
 data BandEnd { base: Vec2<F64>, outer: Vec2<F64>, heading: Vec2<F64> }
+
+fn BandEnd.width(self) -> F64 { (@outer - @base).length() }
 
 fn BandEnd.extended(self, by: F64) -> Vec2<F64> { @outer + @heading * by }
 
@@ -74,14 +81,62 @@ fn Corner.place(self, at: Vec2<F64>) -> Point { @origin.moved(rounded(at.x), rou
 fn rounded(length: F64) -> Int { length.round().to_int() else panic("a corner is finite") }
 
 // Leads from one band's outer side to the next's. Where they overlap, it goes in to the stitching
-// line and out again, along both their ends.
-fn Corner.path(self) -> List<Point> {
-  overlap: List<Vec2<F64>> = [@before.outer, @before.base, @after.base, @after.outer]
-  (@extension() else @step() else overlap).map(at => @place(at))
+// line and out again, along both their ends. This is the corner that follows `edges[position]`.
+fn Corner.path(self, edges: [Edge], position: Int) -> List<Point> {
+  overlap: List<Vec2<F64>> = [@before.outer, @by_width().0.base, @after.outer]
+  (@extension() else @across_slit(edges, position) else @step() else overlap).map(at => @place(at))
 }
 
-// Covers a sliver's corner. Where the ends overshoot, the path alone can leave out part of a band.
-fn Corner.patch(self) -> List<Segment> { closed_line(@path() + [@place(@after.base), @origin]) }
+// The wider band's end comes first.
+fn Corner.by_width(self) -> (BandEnd, BandEnd) {
+  if @before.width() >= @after.width() { (@before, @after) } else { (@after, @before) }
+}
+
+// Covers a sliver's corner. Where the ends overshoot, its path alone can leave out part of a band.
+fn Corner.patch(self, path: [Point]) -> List<Segment> {
+  closed_line(path + [@place(@after.base), @origin])
+}
+
+// At a square inward corner, a sliver can leave a slit between the wider band's end and the
+// stitching line. This path takes that in. Returns none if there's no slit.
+fn Corner.across_slit(self, edges: [Edge], position: Int) -> List<Vec2<F64>>? {
+  if not @is_sliver() { return none }
+
+  (wider, narrower) = @by_width()
+  up = try (wider.outer - wider.base).normalize()
+  (is_forward, widest) = (wider == @before, @after.base.length() + slit_flare)
+
+  // The stitching line is followed from the sliver, until it turns away or has passed the band.
+  var path: List<Vec2<F64>> = [narrower.outer, narrower.base], has_passed = false
+  for step in 0..edges.size {
+    line = if is_forward {
+      edges[(position + 1 + step) % edges.size].line
+    } else {
+      edges[(position - step).floor_mod(edges.size)].line.reversed()
+    }
+
+    (along, from) = (heading(line), vector(line.from) - vector(@origin))
+    if along.dot(up) <= along.dot(wider.heading).abs() { break }
+
+    (length, needed) = (F64(line.length()), (wider.outer - from).dot(up) / along.dot(up))
+    end = from + along * min(length, needed)
+    opening = (end - wider.base).dot(wider.heading)
+    if opening < -widest or needed <= 0.0 { break }
+    if opening > widest { return none }
+
+    path.push(end + wider.heading * slack)
+    has_passed = needed <= length and opening >= 0.0
+  }
+
+  if path.size == 2 { return none }
+
+  // The band's outer side runs on to meet the path, or else the path crosses to the band's end.
+  if not has_passed {
+    path.extend([wider.base + up * (path[path.size - 1] - wider.base).dot(up), wider.outer])
+  }
+
+  if is_forward { path.reversed() } else { path }
+}
 
 // At an outward corner, both outer sides are extended until they meet, or as far as they may reach.
 // Returns none if extending can't make them meet.

@@ -348,3 +348,12 @@ test "no sliver at a square inward corner lets the cutting line into the wider a
   expect cut.all(line => line.distance_to(back.to) > F64(wider) - 1.1)
   expect cut.any(line => line.distance_to(back.to) < F64(wider) + 1.5)
 }
+
+test "a slit beside a short edge is filled to that edge's end, and a wide notch is left" {
+  rest = "line 0 70; line 0 200; line 150 200; line 150 100; allowance 40; line 50.5 100"
+  expect read_one("move 50 100; line 50 70; {rest}").outline
+    .all(line => { not line.is_near(point(50_000, 100_000), 29_900) })
+
+  expect read_one("move 50 100; line 40 70; {rest}").outline
+    .any(line => { line.is_near(point(50_000, 100_000), 0) })
+}
