@@ -796,3 +796,28 @@ test "so may one where the allowance changes, in a piece with two slivers" with 
     }
   })
 }
+
+test "a piece that's drawn from the inside out is a mistake" with scenarios {
+  with_tool(() => {
+    input = "units mm\npiece Circle skirt\nallowance 15\nmove 110 0\narc 0 0 360\n"
+      + "move 700 0\narc 0 0 360\nend\n"
+    expect run_command("", input) == CommandResult {
+      exit_code: 1,
+      stderr: "tile: line 8: a marking goes around the stitching line: draw the outer edge first\n",
+    }
+  })
+}
+
+test "a hole, an open marking and a piece with no allowance aren't" with scenarios {
+  with_tool(() => {
+    input = "units mm\npiece Peplum\nallowance 15\nmove 300 0\narc 0 0 360\nmove 110 0\n"
+      + "arc 0 0 360\nend\nunits mm\npiece Gusset\nallowance 10\nmove 0 0\nline 100 0\n"
+      + "line 100 100\nline 0 100\nclose\nmove -20 -20\nline 120 120\nend\nunits mm\n"
+      + "piece Ruff\nmove 30 0\narc 0 0 360\nmove 80 0\narc 0 0 360\nend\n"
+    expect run_command("--plan", input) == CommandResult {
+      exit_code: 0,
+      stdout: "1. Peplum: 12 sheets; cut 630 x 630 mm\n2. Gusset: 1 sheet; cut 120 x 120 mm\n"
+        + "3. Ruff: 1 sheet; cut 160 x 160 mm\n",
+    }
+  })
+}
