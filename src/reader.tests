@@ -357,3 +357,29 @@ test "a slit beside a short edge is filled to that edge's end, and a wide notch 
   expect read_one("move 50 100; line 40 70; {rest}").outline
     .any(line => { line.is_near(point(50_000, 100_000), 0) })
 }
+
+test "a closed marking is refused just if it's over 1 mm past all four sides of the stitching" {
+  past = List.filled_by(4, _ => each(1.0, 1.001))
+  (left, right, bottom, top) = (-past[0], 100.0 + past[1], -past[2], 50.0 + past[3])
+  (gap, width) = (each(0.0, 1.0, 1.001), each(0, 15))
+  diamond =
+    "move {left} 25; line 50 {bottom}; line {right} 25; line 50 {top}; line {left} {25.0 + gap}"
+  notch = "move 5 5; move 6 6; line 9 9"
+  markings = each(diamond, "{notch}; {diamond}; {notch}; move 0 0")
+
+  var problem = ""
+  _ = read_one("allowance {width}; {three_sides}; close; {markings}") catch DrawingError(error) {
+    problem = error.message
+  }
+
+  if width > 0 and gap <= 1.0 and past.all(by => by > 1.0) {
+    expect problem.contains("draw the outer edge first")
+  } else {
+    expect problem == ""
+  }
+}
+
+test "markings that only go around the stitching line together aren't refused" {
+  darts = "move -9 -9; line 5 5; line 5 0; close; move 109 59; line 95 45; line 95 50; close"
+  expect read_one("allowance 15; {three_sides}; close; {darts}; move 0 0; line -9 -9") succeeds
+}
