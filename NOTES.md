@@ -69,7 +69,9 @@ None.
   0.005 mm there. So a space behind such a crack is enclosed. Two cutting lines that would touch are
   parted in the same way.
 - The cutting line is in range if each of its coordinates is within 100 m of zero.
-- A marking may lie outside the cutting line. It's printed, but doesn't count toward the cut size.
+- A marking may lie outside the cutting line, unless it's closed and goes around the stitching line.
+  It's printed, but doesn't count toward the cut size.
+- At `end`, `draw the outer edge first` is reported ahead of any other mistake in the stitching line.
 - The first mistake stops the run. A piece with no `end` and input with no pieces are mistakes. If no
   piece was finished, nothing is written.
 - A name's pages are exactly those of its spelling, and a long one shrinks to fit. Only 0 to 9 count

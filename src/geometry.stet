@@ -99,6 +99,11 @@ pub fn Rect.height(self) -> Int { @top - @bottom }
 
 pub fn Rect.has(self, at: Point) -> Bool { @left <= at.x <= @right and @bottom <= at.y <= @top }
 
+// Whether it reaches past `inner` on all four sides.
+pub fn Rect.surrounds(self, inner: Rect) -> Bool {
+  @left < inner.left and @bottom < inner.bottom and @right > inner.right and @top > inner.top
+}
+
 pub fn Rect.center(self) -> Point { point(@left + @width() / 2, @bottom + @height() / 2) }
 
 pub fn Rect.edges(self) -> List<Segment> {

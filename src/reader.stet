@@ -17,6 +17,7 @@ pub table DrawingError | message: Str {
   second_grain         | "the piece already has a grain arrow"
   short_grain          | "a grain arrow under 1 mm long shows no direction"
   unused_allowance     | "no edge follows an `allowance` in the stitching line"
+  inside_out           | "a marking goes around the stitching line: draw the outer edge first"
   not_closed           | "the stitching line isn't closed: it has to end within 1 mm of its start"
   meets_itself         | "the stitching line crosses or touches itself"
   cut_out_of_range     | "the cutting line goes more than 100 m from zero"
@@ -31,8 +32,8 @@ type Draft {
   piece: Piece,
   pen: Pen? = none,
   widths: Map<Int, Int> = Map(),  // Each allowance, by how many lines were drawn before it.
-  first_run: Size? = none,        // How many lines the first run has, once a `move` has ended it.
-  last_curve_end: Size = 0,       // How many it had after its latest curve.
+  run_ends: List<Size> = [],      // How many lines there were at each `move` that ended a run.
+  last_curve_end: Size = 0,       // How many the first run had after its latest curve.
   arc_slivers: Set<Int> = Set(),  // The position of each sliver that follows an arc.
 }
   claim @piece.stitching.is_empty() and @piece.markings.is_empty()
@@ -94,7 +95,7 @@ pub fn Reader.check_ended(self) {
 fn Draft.draw(edit self, drawing: Drawing) {
   match drawing {
     :move(to) => {
-      if @first_run is none and not @piece.outline.is_empty() { @first_run = @piece.outline.size }
+      @end_run()
       @pen = Pen { start: to, at: to }
     }
     :line(to) => @rule_to(to)
@@ -108,6 +109,10 @@ fn Draft.draw(edit self, drawing: Drawing) {
     :grain(tail, tip) => @set_grain(segment(tail, tip))
     :allowance(width) => @widths[@piece.outline.size] = width
   }
+}
+
+fn Draft.end_run(edit self) {
+  if @piece.outline.size > (@run_ends.last() else 0) { @run_ends.push(@piece.outline.size) }
 }
 
 fn Draft.placed_pen(self) -> Pen { @pen else fail DrawingError.missing_move }
@@ -144,7 +149,7 @@ fn Draft.follow(edit self, curve: [Vec2<F64>]) {
     @line_to(commands.nearest_point(at.x, at.y) else fail DrawingError.out_of_range)
   }
 
-  if @first_run is none { @last_curve_end = @piece.outline.size }
+  if @run_ends.is_empty() { @last_curve_end = @piece.outline.size }
 }
 
 fn Draft.set_grain(edit self, arrow: Segment) {
@@ -178,12 +183,14 @@ fn Draft.finish(take self) -> Piece {
   // Without an allowance above 0, nothing is added or restyled.
   claim if succeeds and (old self).has_no_allowance() { result == old @piece }
 
-  run = @first_run else @piece.outline.size
+  @end_run()
+  run = @run_ends[0]
   end = @end_of_edges(run)
-  if @widths.any((first_line, _) => first_line >= end) { fail DrawingError.unused_allowance }
-
   edges = @edges(end)
-  if edges.all(edge => edge.width == 0) { return @piece }
+  is_plain = edges.all(edge => edge.width == 0)
+  if not is_plain and @is_inside_out() { fail DrawingError.inside_out }
+  if @widths.any((first_line, _) => first_line >= end) { fail DrawingError.unused_allowance }
+  if is_plain { return @piece }
   if not stitching.is_closed(@piece.outline[..run]) { fail DrawingError.not_closed }
 
   Piece {
@@ -193,6 +200,17 @@ fn Draft.finish(take self) -> Piece {
     markings: @piece.outline[run..],
     grain: @piece.grain,
   }
+}
+
+// Whether a closed marking reaches over 1 mm past the stitching line on all four sides.
+fn Draft.is_inside_out(self) -> Bool {
+  inner = geometry.bounds(@piece.outline[..@run_ends[0]]).grown(mm)
+  for i in 1..@run_ends.size {
+    marking = @piece.outline[@run_ends[i - 1]..@run_ends[i]]
+    if stitching.is_closed(marking) and geometry.bounds(marking).surrounds(inner) { return true }
+  }
+
+  false
 }
 
 // Returns how many of the stitching line's `run` lines are left without the slivers at its end.
