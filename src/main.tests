@@ -821,3 +821,27 @@ test "a hole, an open marking and a piece with no allowance aren't" with scenari
     }
   })
 }
+
+test "a tapered point is cut like any other, drawn either way" with scenarios {
+  with_tool(() => {
+    input = "units mm\npiece Taper\nallowance 15\nmove 0 0\nline 300 0\nline 300 100\n"
+      + "curve 200 0 100 0 0 0\nend\nunits mm\npiece Taper, drawn backward\n"
+      + "allowance 15\nmove 300 0\nline 0 0\ncurve 100 0 200 0 300 100\nclose\nend\n"
+    expect run_command("--plan", input) == CommandResult {
+      exit_code: 0,
+      stdout: "1. Taper: 2 sheets; cut 345 x 147 mm\n"
+        + "2. Taper, drawn backward: 2 sheets; cut 345 x 147 mm\n",
+    }
+  })
+}
+
+test "a line that doubles back along another is a mistake" with scenarios {
+  with_tool(() => {
+    input = "units mm\npiece Spike\nallowance 15\nmove 0 0\nline 300 0\nline 200 0\n"
+      + "line 200 100\nclose\nend\n"
+    expect run_command("", input) == CommandResult {
+      exit_code: 1,
+      stderr: "tile: line 9: the stitching line crosses or touches itself\n",
+    }
+  })
+}

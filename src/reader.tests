@@ -383,3 +383,9 @@ test "markings that only go around the stitching line together aren't refused" {
   darts = "move -9 -9; line 5 5; line 5 0; close; move 109 59; line 95 45; line 95 50; close"
   expect read_one("allowance 15; {three_sides}; close; {darts}; move 0 0; line -9 -9") succeeds
 }
+
+test "a crescent's tip is sound" {
+  expect read_one(
+    "allowance 15; move 0 0; arc 0 300 60; line 200 200; curve 180 60 100 0 0 0"
+  ) succeeds
+}
