@@ -1,12 +1,13 @@
 import math { tau }
 import random
 import vectors { vec2 }
-import ./drafting { Side, random_slip, toward }
+import ./drafting { Side, random_slip, toward, typed }
 import ./geometry { point }
 import ./ruling
 import ./samples
 import ./survey { holds, lines_of, places_on }
 import ./tiling
+import ./viewer { Place }
 
 // Reads commands that have semicolons between them, after a first line of `units mm`.
 fn read_all(text: Str) -> List<Piece> {
@@ -388,4 +389,91 @@ test "a crescent's tip is sound" {
   expect read_one(
     "allowance 15; move 0 0; arc 0 300 60; line 200 200; curve 180 60 100 0 0 0"
   ) succeeds
+}
+
+// One side of a piece, and its commands to draw it forward from `from`, and backward to there.
+data Stroke { from: Place, forward: Text, backward: Text, allowance: Text = "" }
+
+// A piece with two sides that are tangent at zero, and meet nowhere else. One is a line or an arc
+// that bends down, and the other is a curve that rises. Between them is a point, or else a slit.
+fn random_taper(edit rng: random.Rng, across: Place, is_slit: Bool) -> List<Stroke> {
+  up = vec2(-across.y, across.x)
+  (length, rise) =
+    ([40.0, 300.0, 2000.0][rng.below(3)], [0.05, 0.9, 1.1, 20.0, 100.0][rng.below(5)])
+  (tip, high) = (vec2(0.0, 0.0), across * length + up * rise)
+  (near, far) = (typed(across * (length / 3.0)), typed(across * (length / 1.5)))
+  (below, above) = [(15, 15), (15, 0), (0, 15)][rng.below(3)]
+
+  var low = across * length
+  var lower = Stroke {
+    from: tip,
+    forward: "line {typed(low)}",
+    backward: "line 0 0",
+    allowance: "allowance {below};",
+  }
+
+  if rng.below(2) == 0 {
+    center = typed(up * (-2.0 * length))
+    low = low - up * (length * (2.0 - 3.0.sqrt()))
+    lower = Stroke { ..lower, forward: "arc {center} -30", backward: "arc {center} 30" }
+  }
+
+  var corners: List<Place> = [low], strokes: List<Stroke> = [lower]
+  if is_slit {
+    corners += [(1.0, -3.0), (-3.0, -3.0), (-3.0, 3.0), (1.0, 3.0)].map(
+      ((x, y)) => (across * x + up * y) * length
+    )
+  }
+
+  for i, from in corners {
+    to = corners.get(i + 1) else high
+    strokes.push(Stroke { from, forward: "line {typed(to)}", backward: "line {typed(from)}" })
+  }
+
+  curve = Stroke {
+    from: high,
+    forward: "curve {far} {near} 0 0",
+    backward: "curve {near} {far} {typed(high)}",
+    allowance: "allowance {above};",
+  }
+
+  strokes + [curve]
+}
+
+test "sides that meet only at their corner are sound, from any start and in either direction" (
+  seed: u64,
+  is_slit: Bool,
+  is_backward: Bool,
+) {
+  var rng = random.new(seed)
+  across = toward([0.0, rng.float() * tau][rng.below(2)])
+  strokes = random_taper(edit rng, across, is_slit)
+  first = rng.below(strokes.size)
+  in_order = strokes[first..] + strokes[..first]
+  sides = if is_backward {
+    in_order.reversed().map(stroke => stroke.allowance + stroke.backward)
+  } else {
+    in_order.map(stroke => stroke.allowance + stroke.forward)
+  }
+
+  piece = read_one("move {typed(in_order[0].from)}; {sides.join("; ")}")
+  around = lines_of(piece.outline)
+  survey.check_simple(around)
+  expect lines_of(piece.stitching).all(line => holds(around, line.to, 0.05))
+
+  // A point's allowance goes on for twice its width.
+  beyond = around.map(line => -line.to.dot(across))
+  expect is_slit or (beyond.any(by => by > 29.5) and beyond.all(by => by < 30.5))
+}
+
+test "a curve that really crosses, or all but retraces the whole line, is refused" {
+  crossed = each(
+    "move 0 0; line 300 0; line 300 100; curve 200 0 100 -30 0 0",
+    "move 0 0; line 300 0; line 300 100; curve 200 -200 100 100 0 0",
+    "move 0 0; line 300 0; curve 200 0 100 0 0 0",
+    "move 100 0; arc 0 0 90; arc 0 0 -90",
+    "move 0 0; line 500 0; curve 500 300 300 500 0 500; line 0.3 500.1; close",
+    "move 0 0; line 900 0; line 905 0; line 905 5; line 900 0.5; curve 600 -1.2 300 -1.2 0 0",
+  )
+  expect read_one("allowance 15; {crossed}") fails DrawingError.meets_itself
 }
