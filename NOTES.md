@@ -57,6 +57,10 @@ None.
 - A line of no length draws nothing, so it doesn't begin the stitching line.
 - Where there's a sliver, the sides that it joins may cross for as far as they run within 1 mm of each
   other, as they do at a sharp point. The stitching line needs three edges besides its slivers.
+- At a corner sharper than 45 degrees, a curve or an arc may cross or touch the other side, at less
+  than that angle, for as far as the sides run within 1 mm of each other. Two `line`s may not.
+- If a corner's sides never part by 1 mm, or if they're crossed around more area than the rest of the
+  piece has, that limit is halved until neither is so. Sides that never part by 0.003 mm aren't excused.
 - A `line` is straight after an `arc` if no other `line`, even one of no length, and no `move`, `curve`
   or `close` comes between them.
 - Whether the stitching line is closed goes by where it's drawn to. So a sliver after an arc and one at

@@ -122,6 +122,10 @@ mustn't cross or touch itself. With or without `close`, such a sliver counts as 
 edge or a crossing. So does each `line` of 1 mm or less straight after an `arc`, which lets you type
 an arc's end rounded. Other tiny edges stay edges. The cutting line has to stay within 100 m of zero.
 
+Sides that meet only at their shared corner are sound, however finely they taper. A curve or an arc is
+even excused for crossing the other side there, for as far as they run within 1 mm of each other. A
+`line` that doubles back along another is refused.
+
 **Draw the outer edge first.** With an allowance above 0, it's a mistake if a closed marking reaches
 over 1 mm past the stitching line's left, right, top and bottom, all four, as the hem of a circle skirt
 does if its waist comes first. A marking is closed if it ends within 1 mm of its start.

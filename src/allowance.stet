@@ -5,10 +5,7 @@ import vectors { Vec2, vec2 }
 import ./boundary
 import ./curves { vector }
 import ./geometry { Point, Segment, closed_line, segment }
-import ./stitching
-
-// An edge of the stitching line, and its allowance.
-pub data Edge { line: Segment, width: Int }
+import ./stitching { Edge }
 
 // A band that's this many micrometers past a place counts as ending at it. Otherwise, rounding
 // could open a crack between two bands that only just overlap.
@@ -23,20 +20,19 @@ pub fn cutting_lines(drawn: [Edge]) -> List<List<Segment>> {
   claim boundary.is_sound(result)
 
   edges = counterclockwise(drawn)
-  lines = edges.map(edge => edge.line)
   var path = List<Point>(), patches = List<List<Segment>>()
-  for i, is_outward in stitching.outward_corners(lines) {
+  for i, is_outward in stitching.outward_corners(edges) {
     corner = Corner(edges[i], edges[(i + 1) % edges.size], is_outward)
     turn = corner.path(edges, i)
     path += turn
     if corner.is_sliver() { patches.push(corner.patch(turn)) }
   }
 
-  boundary.of([closed_line(path)] + patches + [stitching.bridged(lines)])
+  boundary.of([closed_line(path)] + patches + [stitching.bridged(edges)])
 }
 
 fn counterclockwise(edges: [Edge]) -> List<Edge> {
-  if not stitching.is_clockwise(edges.map(edge => edge.line)) { return copy edges }
+  if not stitching.is_clockwise(edges) { return copy edges }
   edges.reversed().map(edge => Edge { ..edge, line: edge.line.reversed() })
 }
 

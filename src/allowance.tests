@@ -145,7 +145,7 @@ fn bands_of(edges: [Edge]) -> List<Band> {
 test "the cutting line is the one that would be ruled by hand" (seed: u64) {
   var rng = random.new(seed)
   edges = random_edges(edit rng)
-  if stitching.meets_itself(edges.map(edge => edge.line)) { return }
+  if stitching.meets_itself(edges) { return }
 
   ruling.check_cutting_line(lines_of(cutting_line(edges)), bands_of(edges))
 }
@@ -205,12 +205,12 @@ test "with any sliver, the cutting line is simple, leaves each allowance and doe
   seed: u64,
 ) {
   var rng = random.new(seed), edges = random_edges(edit rng)
-  if stitching.meets_itself(edges.map(edge => edge.line)) { return }
+  if stitching.meets_itself(edges) { return }
 
   edit last = edges[edges.size - 1].line
   slip = [2, 30, 700][rng.below(3)]
   last.to = last.to.moved(rng.below(2 * slip) - slip, rng.below(2 * slip) - slip)
-  if last.from == last.to or stitching.meets_itself(edges.map(edge => edge.line)) { return }
+  if last.from == last.to or stitching.meets_itself(edges) { return }
 
   (around, bands) = (lines_of(cutting_line(edges)), bands_of(edges))
   survey.check_simple(around)

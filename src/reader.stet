@@ -1,12 +1,12 @@
 // Follows drawing commands a line at a time, and hands over each piece as soon as it ends.
 import vectors { Vec2 }
-import ./allowance { Edge }
+import ./allowance
 import ./boundary
 import ./commands { Drawing, Unit, max_coordinate }
 import ./curves
 import ./geometry { Point, Segment, mm, segment }
 import ./piece { Piece }
-import ./stitching
+import ./stitching { Edge, Kind }
 
 pub table DrawingError | message: Str {
   outside_piece        | "expected `piece NAME` first"
@@ -33,8 +33,7 @@ type Draft {
   pen: Pen? = none,
   widths: Map<Int, Int> = Map(),  // Each allowance, by how many lines were drawn before it.
   run_ends: List<Size> = [],      // How many lines there were at each `move` that ended a run.
-  last_curve_end: Size = 0,       // How many the first run had after its latest curve.
-  arc_slivers: Set<Int> = Set(),  // The position of each sliver that follows an arc.
+  kinds: List<Kind> = [],         // What drew each line.
 }
   claim @piece.stitching.is_empty() and @piece.markings.is_empty()
 
@@ -117,7 +116,7 @@ fn Draft.end_run(edit self) {
 
 fn Draft.placed_pen(self) -> Pen { @pen else fail DrawingError.missing_move }
 
-fn Draft.line_to(edit self, to: Point) {
+fn Draft.line_to(edit self, to: Point, kind: Kind) {
   // Any line is kept, however short, and so are those before it.
   claim if old @pen is some(pen) {
     succeeds
@@ -130,26 +129,25 @@ fn Draft.line_to(edit self, to: Point) {
   }
 
   pen = @placed_pen()
-  if to != pen.at { @piece.outline.push(segment(pen.at, to)) }
+  if to != pen.at {
+    @piece.outline.push(segment(pen.at, to))
+    @kinds.push(kind)
+  }
+
   @pen = Pen { start: pen.start, at: to }
 }
 
 // Draws a `line` or a `close`. An arc's end can only be typed rounded, which leaves a sliver.
 fn Draft.rule_to(edit self, to: Point) {
   pen = @placed_pen()
-  if pen.is_at_arc_end and to != pen.at and to.is_near(pen.at, stitching.longest_sliver) {
-    @arc_slivers.add(@piece.outline.size)
-  }
-
-  @line_to(to)
+  is_sliver = pen.is_at_arc_end and to.is_near(pen.at, stitching.longest_sliver)
+  @line_to(to, if is_sliver { :sliver } else { :straight })
 }
 
 fn Draft.follow(edit self, curve: [Vec2<F64>]) {
   for at in curve {
-    @line_to(commands.nearest_point(at.x, at.y) else fail DrawingError.out_of_range)
+    @line_to(commands.nearest_point(at.x, at.y) else fail DrawingError.out_of_range, :curve)
   }
-
-  if @run_ends.is_empty() { @last_curve_end = @piece.outline.size }
 }
 
 fn Draft.set_grain(edit self, arrow: Segment) {
@@ -216,7 +214,7 @@ fn Draft.is_inside_out(self) -> Bool {
 // Returns how many of the stitching line's `run` lines are left without the slivers at its end.
 fn Draft.end_of_edges(self, run: Size) -> Int {
   (start, last) = (@piece.outline[0].from, @piece.outline[run - 1])
-  ends_in_sliver = run > @last_curve_end
+  ends_in_sliver = @kinds[run - 1] != :curve
     and last.to == start
     and last.from.is_near(start, stitching.longest_sliver)
 
@@ -224,7 +222,7 @@ fn Draft.end_of_edges(self, run: Size) -> Int {
 
   // A piece with no allowance above 0 isn't refused over a sliver after an arc.
   if @widths.any((_, width) => width > 0) {
-    while @arc_slivers.has(end - 1) { end -= 1 }
+    while @kinds.get(end - 1) == :sliver { end -= 1 }
   }
 
   end
@@ -239,14 +237,16 @@ fn Draft.edges(self, end: Int) -> List<Edge> {
   var edges = List<Edge>(), width = 0
   for i, line in @piece.outline[..end] {
     width = @widths.get(i) else width
-    if not @arc_slivers.has(i) { edges.push(Edge { line, width }) }
+    if @kinds[i] != :sliver {
+      edges.push(Edge { line, width, is_curved: @kinds[i] == :curve })
+    }
   }
 
   edges
 }
 
 fn cutting_lines(edges: [Edge]) -> List<Segment> {
-  if stitching.meets_itself(edges.map(edge => edge.line)) { fail DrawingError.meets_itself }
+  if stitching.meets_itself(edges) { fail DrawingError.meets_itself }
 
   around = allowance.cutting_lines(edges).flat_map(closed => closed)
   if around.any(line => max(line.to.x.abs(), line.to.y.abs()) > max_coordinate) {

@@ -3,7 +3,9 @@ import ./samples { polygon, run_through }
 
 fn backward(edges: [Segment]) -> List<Segment> { edges.reversed().map(edge => edge.reversed()) }
 
-fn either_way(edges: [Segment]) -> List<Segment> { each(copy edges, backward(edges)) }
+fn ruled(lines: [Segment]) -> List<Edge> { lines.map(line => Edge { line, width: mm }) }
+
+fn either_way(lines: [Segment]) -> List<Edge> { ruled(each(copy lines, backward(lines))) }
 
 fn square_ending_at(x: F64, y: F64) -> List<Segment> {
   run_through([(0.0, 0.0), (50.0, 0.0), (50.0, 50.0), (0.0, 50.0), (x, y)])
@@ -16,7 +18,7 @@ test "a line is closed if it ends within 1 mm of its start" {
 
 test "a line may be drawn in either direction" {
   square = square_ending_at(0.5, -0.5)
-  expect not is_clockwise(square) and is_clockwise(backward(square))
+  expect not is_clockwise(ruled(square)) and is_clockwise(ruled(backward(square)))
 }
 
 test "a line that crosses, touches or retraces itself is found" {
