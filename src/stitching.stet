@@ -69,7 +69,9 @@ data Corner { tail: Int, arriving: Int, leaving: Int, head: Int }
 // Returns, for each line, the corners whose arriving side it's on.
 fn Ring.corners_ahead(self) -> List<List<Corner>> {
   var corners = List.filled(@size(), List<Corner>())
+  has_curves = @kinds.has(:curve)
   for at in 0..@size() {
+    if @kinds[at] != :sliver and not has_curves { continue }  // It couldn't excuse anything.
     corner = @corner(at) else continue
     for i in corner.tail..=corner.arriving { corners[i.floor_mod(@size())].push(corner) }
   }
