@@ -1,4 +1,5 @@
 import random
+import ./drafting
 import ./geometry { mm, point }
 import ./ruling { Band }
 import ./samples { polygon, run_through }
@@ -220,4 +221,20 @@ test "with any sliver, the cutting line is simple, leaves each allowance and doe
   expect places_on(around).all(at => {
     bands.any(band => band.edge.distance_to(at) <= 2.24 * band.width + 2.0)
   })
+}
+
+test "no sliver lets the cutting line in toward its corner, at any angle" (seed: u64) {
+  var rng = random.new(seed)
+  degrees = [0.0, 45.0, 90.0, -90.0, rng.float() * 320.0 - 160.0][rng.below(5)]
+    + [0.0, 0.1, 3.0][rng.below(3)] * (2.0 * rng.float() - 1.0)
+  (end, slip) = (drafting.toward(degrees.to_radians()) * 2000.0, drafting.random_slip(edit rng))
+  far = List.filled_by(4, i => {
+    drafting.toward((degrees + (180.0 - degrees) * F64(i + 1) / 5.0).to_radians()) * 2000.0
+  })
+
+  corners = [(0.0, 0.0), (end.x, end.y)] + far.map(at => (at.x, at.y))
+  lines = run_through(corners + [(-2000.0, 0.0), (slip.x, slip.y)])
+  (first, last) = ([5, 15, 40][rng.below(3)], [5, 15, 40][rng.below(3)])
+  around = cutting_line(either_way(with_widths(lines, [first, 0, 0, 0, 0, 0, last])))
+  expect around.all(line => not line.is_near(point(0, 0), (min(first, last) - 1) * mm))
 }

@@ -477,3 +477,12 @@ test "a curve that really crosses, or all but retraces the whole line, is refuse
   )
   expect read_one("allowance 15; {crossed}") fails DrawingError.meets_itself
 }
+
+test "a sliver doesn't deepen a notch into a slit, beside an arc that bends away from the band" {
+  // The arc starts inside the band's end, and comes out of it 20 mm from the corner.
+  piece = read_one(
+    "move 0 0; arc -100 -10 -90; line -200 -110; line -200 100; line 100 100; line 100 0;"
+      + "allowance 60; line {each(0.0, 0.3, 0.9)} 0"
+  )
+  expect piece.outline.all(line => not line.is_near(point(0, 0), 15_000))
+}
