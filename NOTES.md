@@ -68,7 +68,8 @@ None.
   within its width, of up to 2 mm.
 - At a sliver, the space between the end of a band and the stitching line is a slit, and is filled, if
   it's nowhere over 2 mm wider than the sliver is long. A wider one is the notch of an ordinary inward
-  corner, and stays, as any notch does where there's no sliver.
+  corner. That stays, as any notch does where there's no sliver, except beside those edges at its
+  foot that are no further from the band than the sliver is long.
  0.002 mm or less between bands is filled, which moves the cutting line out by about
   0.005 mm there. So a space behind such a crack is enclosed. Two cutting lines that would touch are
   parted in the same way.

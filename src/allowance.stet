@@ -42,6 +42,9 @@ data BandEnd { base: Vec2<F64>, outer: Vec2<F64>, heading: Vec2<F64> }
 
 fn BandEnd.width(self) -> F64 { (@outer - @base).length() }
 
+// How far a place is beyond the band's end.
+fn BandEnd.gap_to(self, at: Vec2<F64>) -> F64 { (at - @base).dot(@heading) }
+
 fn BandEnd.extended(self, by: F64) -> Vec2<F64> { @outer + @heading * by }
 
 // The two bands' ends are measured from `origin`, which keeps them precise far from zero. Their
@@ -100,12 +103,27 @@ fn Corner.across_slit(self, edges: [Edge], position: Int) -> List<Vec2<F64>>? {
 
   (wider, narrower) = @by_width()
   up = try (wider.outer - wider.base).normalize()
-  (is_forward, widest) = (wider == @before, @after.base.length() + slit_flare)
+  wall = @wall_of_slit(edges, position, up)
+  mouth = try wall.last()
 
-  // The stitching line is followed from the sliver, until it turns away or has passed the band.
-  var path: List<Vec2<F64>> = [narrower.outer, narrower.base], has_passed = false
+  var path: List<Vec2<F64>> = [narrower.outer, narrower.base]
+  path += wall.map(at => at + wider.heading * slack)
+
+  // The band's outer side runs on to the wall's end, or else the path crosses to the band's end.
+  short_by = (wider.outer - mouth).dot(up)
+  if short_by > slack or wider.gap_to(mouth) < 0.0 {
+    path.extend([wider.outer - up * short_by, wider.outer])
+  }
+
+  if wider == @before { path.reversed() } else { path }
+}
+
+// Follows the stitching line up the slit, until it turns away or has passed the wider band.
+fn Corner.wall_of_slit(self, edges: [Edge], position: Int, up: Vec2<F64>) -> List<Vec2<F64>> {
+  (wider, sliver) = (@by_width().0, @after.base.length())
+  var wall = List<Vec2<F64>>()
   for step in 0..edges.size {
-    line = if is_forward {
+    line = if wider == @before {
       edges[(position + 1 + step) % edges.size].line
     } else {
       edges[(position - step).floor_mod(edges.size)].line.reversed()
@@ -114,24 +132,20 @@ fn Corner.across_slit(self, edges: [Edge], position: Int) -> List<Vec2<F64>>? {
     (along, from) = (heading(line), vector(line.from) - vector(@origin))
     if along.dot(up) <= along.dot(wider.heading).abs() { break }
 
-    (length, needed) = (F64(line.length()), (wider.outer - from).dot(up) / along.dot(up))
-    end = from + along * min(length, needed)
-    opening = (end - wider.base).dot(wider.heading)
-    if opening < -widest or needed <= 0.0 { break }
-    if opening > widest { return none }
+    needed = (wider.outer - from).dot(up) / along.dot(up)
+    end = from + along * min(F64(line.length()), needed)
+    if needed <= 0.0 or wider.gap_to(end) < -sliver - slit_flare { break }
 
-    path.push(end + wider.heading * slack)
-    has_passed = needed <= length and opening >= 0.0
+    // It opens into a notch, so only the part that would be shut without the sliver is a slit.
+    if wider.gap_to(end) > sliver + slit_flare {
+      while wall.last() is some(at) and wider.gap_to(at) > sliver { wall.truncate(wall.size - 1) }
+      break
+    }
+
+    wall.push(end)
   }
 
-  if path.size == 2 { return none }
-
-  // The band's outer side runs on to meet the path, or else the path crosses to the band's end.
-  if not has_passed {
-    path.extend([wider.base + up * (path[path.size - 1] - wider.base).dot(up), wider.outer])
-  }
-
-  if is_forward { path.reversed() } else { path }
+  wall
 }
 
 // At an outward corner, both outer sides are extended until they meet, or as far as they may reach.
