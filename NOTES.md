@@ -1,7 +1,9 @@
 # Notes
 
 ## Open questions about the spec
-None.
+- Should a thin notch be filled where there's no sliver? At an inward corner that's a little wider than
+  square, where one edge has no allowance, the other's band ends square, and the cutting line runs in
+  to the stitching. Today it's only filled at a sliver.
 
 ## Rules that must always hold
 1. My piece comes out at its true size, and never mirrored.

@@ -77,6 +77,10 @@ down, as SVG's does, have to be negated first, or they describe the mirror image
 There's no default unit, so a `units` line has to come before the first coordinate or allowance.
 It may stand before a piece or inside one.
 
+A line of no length draws no dot, so mark a point with a small cross or circle. A line of input ends
+with LF or CR LF. CR alone doesn't end one, so a file that has only those is read as a single line,
+and if that starts with `#`, it's all a comment.
+
 **In a name,** these characters print:
 - Those of ASCII and Latin-1, which has é, ñ, ß, °, ¼, ½ and ¾, apart from control characters.
 - Œ and œ, the curly quotes ‘ ’ “ ”, and the dashes – and —.
@@ -84,8 +88,9 @@ It may stand before a piece or inside one.
   six, a space comes first, so `1⅛` prints as `1 1/8`.
 - ″ and ′, which print as `"` and `'`.
 
-Any other character prints as `?`. The report on standard error keeps the name as it was typed, apart
-from control characters and extra spaces.
+Any other character prints as `?`. So does an accent that's stored separately from its letter, which
+turns `Café` into `Cafe?`. The report on standard error keeps the name as it was typed, apart from
+control characters and extra spaces.
 
 **To print several files,** join them, as in `cat cloak.txt skirt.txt | tmp/tile`. If each prints
 alone and ends in a newline, they print together in any order, and every piece keeps its size. But
@@ -111,20 +116,25 @@ Draft on the stitching line, and `allowance` draws the cutting line around it:
     end
 
 A width lasts until the next `allowance` or `end`. It's in the current unit, as a number or a fraction
-such as `5/8`, from 0 to 300 mm. Every piece starts at 0, which also suits a fold.
+such as `5/8`, from 0 to 300 mm. Every piece starts at 0, which also suits a fold. But an allowance
+can overhang a fold, where its edge meets the fold at a slant, as a V-neck does. That overhang counts
+toward the cut size.
 
 The piece's first run of lines, up to the next `move`, is its **stitching line**, drawn in either
 direction. Later runs are **markings**, such as darts, and get no allowance. **So holes drawn as
 markings get none.** Each `allowance` needs an edge of the stitching line after it.
 
 If any edge has an allowance above 0, the stitching line has to end within 1 mm of its start, and
-mustn't cross or touch itself. With or without `close`, such a sliver counts as a corner, and not as an
-edge or a crossing. So does each `line` of 1 mm or less straight after an `arc`, which lets you type
-an arc's end rounded. Other tiny edges stay edges. The cutting line has to stay within 100 m of zero.
+mustn't cross or touch itself. The cutting line has to stay within 100 m of zero.
+
+That gap at the start is a **sliver**, with or without `close`. So is each `line` of 1 mm or less
+straight after an `arc`, which lets you type an arc's end rounded. A sliver prints as it was drawn, but
+counts as a corner, and not as an edge or a crossing. Other tiny edges stay edges.
 
 Sides that meet only at their shared corner are sound, however finely they taper. A curve or an arc is
 even excused for crossing the other side there, for as far as they run within 1 mm of each other. A
-`line` that doubles back along another is refused.
+`line` that doubles back along another is refused. So may a curved piece be, if the whole of it is
+under 0.05 mm thick, since curves are only followed to about 0.02 mm.
 
 **Draw the outer edge first.** With an allowance above 0, it's a mistake if a closed marking reaches
 over 1 mm past the stitching line's left, right, top and bottom, all four, as the hem of a circle skirt
@@ -156,8 +166,8 @@ are tested. These are proved, for every run that doesn't crash:
 - An allowance never moves, resizes or drops what was drawn: the stitching line and the markings are
   those very lines, and the grain arrow is unchanged. With no allowance above 0, the piece is exactly
   as it was drawn.
-- A cutting line is one closed line. Each is checked as it's made, so that it never crosses or
-  touches itself. That check is only tested.
+- Every cutting line is closed. A piece's are checked as they're made, so that none crosses or touches
+  itself or another. That check is only tested.
 - No rotation scales or mirrors a piece, apart from rounding each coordinate to the nearest micrometer.
 - The grain line gets the same rotation as all the other lines. Its arrow is that line, and two more
   from its tip.
@@ -188,8 +198,10 @@ These are only tested:
 - Which options and commands are refused, byte-order marks, and the shape of an arrowhead.
 - That a piece with an allowance gets a cutting line, which goes around it and leaves each edge's
   allowance. Random shapes are compared with a slow model that rules it by hand, to 0.05 mm.
-- Which lines are the stitching line, which width each edge gets, slivers, and which stitching lines
-  are refused.
+- That each enclosed space of 100 square millimeters or more gets a cutting line, and no other does.
+- Which lines are the stitching line, which width each edge gets, and which lines are slivers. That a
+  sliver leaves an ordinary corner, and opens no slit.
+- Which stitching lines and markings are refused, and that a tapered point or slit isn't.
 - What `--plan` prints and when, including its page ranges and total.
 - That a piece with no allowance has the same bytes as before there were allowances.
 - That each page number shows on its own page, clear of the other labels, and moves or hides nothing.
