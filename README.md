@@ -148,6 +148,9 @@ that print for it. The **cutting line** is the outer boundary of the piece, its 
   and the narrower runs up to it.
 - Inward corners and tight curves leave no loops, and a slit that's narrower than its bands is filled.
   So is one that a sliver would open through an allowance.
+- A thin notch can remain at an inward corner that's a little wider than square, if one edge has no
+  allowance. The other's band ends square, so the cutting line runs in to the stitching line, where a
+  sewer would clip that corner anyway.
 
 A space that these enclose but don't cover, such as a cape's neck behind a narrow front opening, gets
 its own closed cutting line if it's 100 square millimeters or more. That line is on the sheets and the
