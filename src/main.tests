@@ -845,3 +845,95 @@ test "a line that doubles back along another is a mistake" with scenarios {
     }
   })
 }
+
+const notch_and_slit_pdf: [u8] = embed "golden/notch_and_slit.pdf"
+
+test "a thin notch with no sliver is left, and a sliver's slit is filled" with scenarios {
+  with_tool(() => {
+    around = "line 0 0\nline 0 200\nline 150 200\nline 150 100\nallowance 40\n"
+    input = "units mm\npiece Tab\nmove 50 100\nline 45 0\n{around}close\nend\n"
+      + "units mm\npiece Tab lining\nmove 50 100\nline 50 0\n{around}line 50.1 100\nclose\nend\n"
+    printed = run_command("", input)
+    expect printed.exit_code == 0 and printed.stderr == "1. Tab: 1 sheet\n2. Tab lining: 1 sheet\n"
+    expect printed.stdout.bytes == notch_and_slit_pdf
+  })
+}
+
+const waistband = "units cm\npiece Waistband\nallowance 1\nmove 0 0\nline 44 0\nline 44 8\n"
+  + "line 0 8\nclose\nmove 22 0\nline 22 1\ngrain 10 4 34 4\nend\n"
+
+const waistband_pdf: [u8] = embed "golden/waistband.pdf"
+
+test "the pages before a mistake are numbered, on the paper that was asked for" with scenarios {
+  with_tool(() => {
+    input = "{waistband}piece Loop\nmove 0 0\nline 8 two\nend\n"
+    failed = run_command("--number --paper a4 --margin 8 --overlap 15", input)
+    expect failed.exit_code == 1 and failed.stdout.bytes == waistband_pdf
+    expect failed.stderr.lines() == [
+      "1. Waistband: 2 sheets, turned 90 degrees; pages 1 to 3",
+      "tile: line 15: `two` isn't a number",
+    ]
+  })
+}
+
+test "an overlap of over a third of the sheet is refused, with the reason" with scenarios {
+  with_tool(() => {
+    refused = run_command("--paper a4 --overlap 64", input: waistband)
+    expect refused.exit_code == 2 and refused.stdout == "" and refused.stderr.contains("too little")
+  })
+}
+
+test "a cut size is measured before any turn, and includes an overhang at a fold" with scenarios {
+  with_tool(() => {
+    scenarios.write_file(
+      "front.txt",
+      "units mm\npiece Bias strip\nmove 0 0\nline 700 700\nline 650 750\nline -50 50\nclose\nend\n"
+        + "piece V-neck front\nmove 0 300\nline 0 0\nallowance 15\nline 230 0\nline 230 400\n"
+        + "line 80 440.4\nclose\nend\n",
+    )
+    expect run_command("--plan --paper tabloid front.txt") == CommandResult {
+      exit_code: 0,
+      stdout: "1. Bias strip: 3 sheets, turned 45 degrees; cut 750 x 750 mm\n"
+        + "2. V-neck front: 2 sheets; cut 258 x 473 mm\n",
+    }
+  })
+}
+
+test "a gore with roughly typed ends and a crescent both get their allowances" with scenarios {
+  with_tool(() => {
+    input = "units cm\npiece Gore\nallowance 1.5\nmove 20 0\nline 52 0\nallowance 5\narc 0 0 47\n"
+      + "allowance 1.5\nline 35.5 38.0\nline 13.6 14.6\narc 0 0 -47\nclose\nend\n"
+      + "units mm\npiece Crescent\nallowance 15\nmove 0 0\narc 0 300 60\nline 200 200\n"
+      + "curve 180 60 100 0 0 0\nend\n"
+    expect run_command("--plan", input) == CommandResult {
+      exit_code: 0,
+      stdout: "1. Gore: 6 sheets; cut 455 x 442 mm\n2. Crescent: 2 sheets; cut 309 x 244 mm\n",
+    }
+  })
+}
+
+test "a short line after an arc will do as the edge of `allowance 0`, but not of a wider one"
+    with scenarios {
+  with_tool(() => {
+    fan = "move 0 0\nline 100 0\narc 0 0 90\n"
+    input = "units mm\npiece Fan\n{fan}allowance 0\nline 0 101\nend\n"
+      + "piece Fan lining\n{fan}allowance 5\nline 0 101\nend\n"
+    expect run_command("--plan", input) == CommandResult {
+      exit_code: 1,
+      stdout: "1. Fan: 1 sheet; cut 100 x 101 mm\n",
+      stderr: "tile: line 15: no edge follows an `allowance` in the stitching line\n",
+    }
+  })
+}
+
+test "`draw the outer edge first` is reported ahead of the stitching line's other mistakes"
+    with scenarios {
+  with_tool(() => {
+    input = "units mm\npiece Skirt\nallowance 15\nmove 110 0\narc 0 0 350\nmove 700 0\n"
+      + "allowance 40\narc 0 0 360\nend\n"
+    expect run_command("", input) == CommandResult {
+      exit_code: 1,
+      stderr: "tile: line 9: a marking goes around the stitching line: draw the outer edge first\n",
+    }
+  })
+}

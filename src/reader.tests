@@ -486,3 +486,18 @@ test "a sliver doesn't deepen a notch into a slit, beside an arc that bends away
   )
   expect piece.outline.all(line => not line.is_near(point(0, 0), 15_000))
 }
+
+test "a width that only a sliver gets is no allowance, but makes a short last line a sliver too" {
+  fan = "move 0 0; line 100 0; arc 0 0 45; allowance 5; line 70.7 70.7; allowance 0; arc 0 0 45"
+  expect read_one("{fan}; close").stitching.is_empty()
+  expect read_one("{fan}; allowance 0; line 0 100.5") fails DrawingError.unused_allowance
+}
+
+test "slivers in a row make one corner, even if they come first or end where they began" {
+  ordinary = read_one("allowance 15; {quarter}; close").outline
+  expect read_one("allowance 15; {quarter}; line 0 501; arc 0 0 0; line 0 500; close").outline
+    == ordinary
+
+  leading = "move 0.5 0.5; arc 0 0 0; line 0 0; line 500 0; arc 0 0 90; line 0 0"
+  expect read_one("allowance 15; {leading}").outline == ordinary
+}
