@@ -5,7 +5,7 @@ import vectors { Vec2, vec2 }
 import ./boundary
 import ./curves { vector }
 import ./geometry { Point, Segment, closed_line, segment }
-import ./stitching { Edge }
+import ./stitching { Part, StitchingLine }
 
 // A band that's this many micrometers past a place counts as ending at it. Otherwise, rounding
 // could open a crack between two bands that only just overlap.
@@ -15,25 +15,21 @@ const slack = 2.0
 // Anything that opens wider is the notch of an ordinary inward corner.
 const slit_flare = F64(2 * stitching.longest_sliver)
 
-// The edges have to be closed, and mustn't meet themselves, as the module stitching judges.
-pub fn cutting_lines(drawn: [Edge]) -> List<List<Segment>> {
+// The line mustn't meet itself, as the module stitching judges.
+pub fn cutting_lines(take drawn: StitchingLine) -> List<List<Segment>> {
   claim boundary.is_sound(result)
 
-  edges = counterclockwise(drawn)
+  stitched = drawn.counterclockwise()
+  edges = stitched.parts.filter(part => part.is_edge())
   var path = List<Point>(), patches = List<List<Segment>>()
-  for i, is_outward in stitching.outward_corners(edges) {
+  for i, is_outward in stitched.outward_corners() {
     corner = Corner(edges[i], edges[(i + 1) % edges.size], is_outward)
     turn = corner.path(edges, i)
     path += turn
     if corner.is_sliver() { patches.push(corner.patch(turn)) }
   }
 
-  boundary.of([closed_line(path)] + patches + [stitching.bridged(edges)])
-}
-
-fn counterclockwise(edges: [Edge]) -> List<Edge> {
-  if not stitching.is_clockwise(edges) { return copy edges }
-  edges.reversed().map(edge => Edge { ..edge, line: edge.line.reversed() })
+  boundary.of([closed_line(path)] + patches + [stitched.index.lines])
 }
 
 // One end of a band. It runs from `base` on the stitching line to `outer`, and `heading` is the
@@ -51,7 +47,7 @@ fn BandEnd.extended(self, by: F64) -> Vec2<F64> { @outer + @heading * by }
 // bases are the same, except at a sliver.
 data Corner { origin: Point, before: BandEnd, after: BandEnd, is_outward: Bool, reach: F64 }
 
-fn Corner.new(before: Edge, after: Edge, is_outward: Bool) -> Corner {
+fn Corner.new(before: Part, after: Part, is_outward: Bool) -> Corner {
   (arriving, leaving) = (heading(before.line), heading(after.line))
   base = vector(after.line.from) - vector(before.line.to)
   Corner {
@@ -81,7 +77,7 @@ fn rounded(length: F64) -> Int { length.round().to_int() else panic("a corner is
 
 // Leads from one band's outer side to the next's. Where they overlap, it goes in to the stitching
 // line and out again, along both their ends. This is the corner that follows `edges[position]`.
-fn Corner.path(self, edges: [Edge], position: Int) -> List<Point> {
+fn Corner.path(self, edges: [Part], position: Int) -> List<Point> {
   overlap: List<Vec2<F64>> = [@before.outer, @by_width().0.base, @after.outer]
   (@extension() else @across_slit(edges, position) else @step() else overlap).map(at => @place(at))
 }
@@ -98,7 +94,7 @@ fn Corner.patch(self, path: [Point]) -> List<Segment> {
 
 // At a square inward corner, a sliver can leave a slit between the wider band's end and the
 // stitching line. This path takes that in. Returns none if there's no slit.
-fn Corner.across_slit(self, edges: [Edge], position: Int) -> List<Vec2<F64>>? {
+fn Corner.across_slit(self, edges: [Part], position: Int) -> List<Vec2<F64>>? {
   if not @is_sliver() { return none }
 
   (wider, narrower) = @by_width()
@@ -119,7 +115,7 @@ fn Corner.across_slit(self, edges: [Edge], position: Int) -> List<Vec2<F64>>? {
 }
 
 // Follows the stitching line up the slit, until it turns away or has passed the wider band.
-fn Corner.wall_of_slit(self, edges: [Edge], position: Int, up: Vec2<F64>) -> List<Vec2<F64>> {
+fn Corner.wall_of_slit(self, edges: [Part], position: Int, up: Vec2<F64>) -> List<Vec2<F64>> {
   (wider, sliver) = (@by_width().0, @after.base.length())
   var wall = List<Vec2<F64>>()
   for step in 0..edges.size {

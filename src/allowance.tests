@@ -6,15 +6,23 @@ import ./samples { polygon, run_through }
 import ./survey { holds, lines_of, places_on }
 import ./turn { Turn }
 
-fn with_widths(lines: [Segment], widths: [Int]) -> List<Edge> {
-  List.filled_by(lines.size, i => Edge { line: lines[i], width: widths[i % widths.size] * mm })
+fn with_widths(lines: [Segment], widths: [Int]) -> List<Part> {
+  List.filled_by(lines.size, i => Part {
+    line: lines[i],
+    kind: :straight,
+    width: widths[i % widths.size] * mm,
+  })
 }
 
-fn either_way(edges: [Edge]) -> List<Edge> {
-  each(copy edges, edges.reversed().map(edge => Edge { ..edge, line: edge.line.reversed() }))
+fn either_way(edges: [Part]) -> List<Part> {
+  each(copy edges, edges.reversed().map(edge => Part { ..edge, line: edge.line.reversed() }))
 }
 
-fn cutting_line(edges: [Edge]) -> List<Segment> { cutting_lines(edges).join([]) }
+fn cutting_line(edges: [Part]) -> List<Segment> { cutting_lines(StitchingLine(edges)).join([]) }
+
+fn is_refused(edges: [Part]) -> Bool {
+  edges.is_empty() or stitching.meets_itself(StitchingLine(edges))
+}
 
 // The widths repeat, if there are fewer of them than edges.
 fn cut(corners: [(Int, Int)], widths: [Int]) -> List<Segment> {
@@ -97,7 +105,7 @@ test "a sliver across the end of a strip is a point, and one across the end of a
 
 // Returns a random shape with slits, spikes and tight curves, which may still touch itself. Its
 // corners start on a grid, and its widths often fit that grid, so that bands often just meet.
-fn random_edges(edit rng: random.Rng) -> List<Edge> {
+fn random_edges(edit rng: random.Rng) -> List<Part> {
   pitch = [mm / 5, 2 * mm, 10 * mm, 10 * mm, 70 * mm][rng.below(5)]
   var corners = List<Point>()
   for _ in 0..3 + rng.below(10) {
@@ -111,13 +119,13 @@ fn random_edges(edit rng: random.Rng) -> List<Edge> {
   }
 
   turn = Turn.all[rng.below(Turn.all.size)]
-  var edges = List<Edge>(), width = 10 * mm
+  var edges = List<Part>(), width = 10 * mm
   for line in closed_line(corners.map(corner => turn.point(corner))) {
     if rng.below(3) == 0 {
       width = [0, 1, 5 * mm, 10 * mm, 10 * mm + 1, rng.below(40 * mm), 300 * mm][rng.below(7)]
     }
 
-    if line.from != line.to { edges.push(Edge { line, width }) }
+    if line.from != line.to { edges.push(Part { line, kind: :straight, width }) }
   }
 
   edges
@@ -139,14 +147,14 @@ fn quarter_along(line: Segment) -> Point {
   point((3 * line.from.x + line.to.x) / 4, (3 * line.from.y + line.to.y) / 4)
 }
 
-fn bands_of(edges: [Edge]) -> List<Band> {
+fn bands_of(edges: [Part]) -> List<Band> {
   ruling.bands(lines_of(edges.map(edge => edge.line)), edges.map(edge => F64(edge.width) / 1000.0))
 }
 
 test "the cutting line is the one that would be ruled by hand" (seed: u64) {
   var rng = random.new(seed)
   edges = random_edges(edit rng)
-  if stitching.meets_itself(edges) { return }
+  if is_refused(edges) { return }
 
   ruling.check_cutting_line(lines_of(cutting_line(edges)), bands_of(edges))
 }
@@ -159,7 +167,7 @@ test "so is that of a needle, whose corners are all but in line" {
 
 // A band of cloth with a row of windows, each behind a slit that its 5 mm allowance fills. The
 // sizes are of the spaces that the allowance leaves, in micrometers.
-fn with_windows(spaces: [(Int, Int)], turn: Turn) -> List<Edge> {
+fn with_windows(spaces: [(Int, Int)], turn: Turn) -> List<Part> {
   var corners: List<Point> = [point(0, 0)], x = 0, top = 0
   for (width, height) in spaces {
     (left, right, high) = (x + 20 * mm, x + 30 * mm + width, 30 * mm + height)
@@ -173,7 +181,7 @@ fn with_windows(spaces: [(Int, Int)], turn: Turn) -> List<Edge> {
   with_widths(closed_line(corners.map(corner => turn.point(corner))), [5])
 }
 
-fn hole_areas(edges: [Edge]) -> List<F64> {
+fn hole_areas(edges: [Part]) -> List<F64> {
   survey.loops_of(lines_of(cutting_line(edges)))[1..].map(hole => survey.area(hole)).sorted()
 }
 
@@ -206,12 +214,12 @@ test "with any sliver, the cutting line is simple, leaves each allowance and doe
   seed: u64,
 ) {
   var rng = random.new(seed), edges = random_edges(edit rng)
-  if stitching.meets_itself(edges) { return }
+  if is_refused(edges) { return }
 
   edit last = edges[edges.size - 1].line
   slip = [2, 30, 700][rng.below(3)]
   last.to = last.to.moved(rng.below(2 * slip) - slip, rng.below(2 * slip) - slip)
-  if last.from == last.to or stitching.meets_itself(edges) { return }
+  if last.from == last.to or is_refused(edges) { return }
 
   (around, bands) = (lines_of(cutting_line(edges)), bands_of(edges))
   survey.check_simple(around)

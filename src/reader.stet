@@ -6,7 +6,7 @@ import ./commands { Drawing, Unit, max_coordinate }
 import ./curves
 import ./geometry { Point, Segment, mm, segment }
 import ./piece { Piece }
-import ./stitching { Edge, Kind }
+import ./stitching { Kind, Part, StitchingLine, longest_sliver }
 
 pub table DrawingError | message: Str {
   outside_piece        | "expected `piece NAME` first"
@@ -33,9 +33,12 @@ type Draft {
   pen: Pen? = none,
   widths: Map<Int, Int> = Map(),  // Each allowance, by how many lines were drawn before it.
   run_ends: List<Size> = [],      // How many lines there were at each `move` that ended a run.
-  kinds: List<Kind> = [],         // What drew each line.
+  sources: List<Source> = [],     // What drew each line.
 }
   claim @piece.stitching.is_empty() and @piece.markings.is_empty()
+
+// A `close` counts as a `line`, and an `arc` as a `curve`.
+type Source = line | line_after_arc | curve
 
 // `start` is where the last `move` put the pen, which `close` goes back to.
 type Pen { start: Point, at: Point, is_at_arc_end: Bool = false }
@@ -116,7 +119,7 @@ fn Draft.end_run(edit self) {
 
 fn Draft.placed_pen(self) -> Pen { @pen else fail DrawingError.missing_move }
 
-fn Draft.line_to(edit self, to: Point, kind: Kind) {
+fn Draft.line_to(edit self, to: Point, source: Source) {
   // Any line is kept, however short, and so are those before it.
   claim if old @pen is some(pen) {
     succeeds
@@ -131,17 +134,15 @@ fn Draft.line_to(edit self, to: Point, kind: Kind) {
   pen = @placed_pen()
   if to != pen.at {
     @piece.outline.push(segment(pen.at, to))
-    @kinds.push(kind)
+    @sources.push(source)
   }
 
   @pen = Pen { start: pen.start, at: to }
 }
 
-// Draws a `line` or a `close`. An arc's end can only be typed rounded, which leaves a sliver.
+// Draws a `line` or a `close`.
 fn Draft.rule_to(edit self, to: Point) {
-  pen = @placed_pen()
-  is_sliver = pen.is_at_arc_end and to.is_near(pen.at, stitching.longest_sliver)
-  @line_to(to, if is_sliver { :sliver } else { :straight })
+  @line_to(to, if @placed_pen().is_at_arc_end { :line_after_arc } else { :line })
 }
 
 fn Draft.follow(edit self, curve: [Vec2<F64>]) {
@@ -183,17 +184,16 @@ fn Draft.finish(take self) -> Piece {
 
   @end_run()
   run = @run_ends[0]
-  end = @end_of_edges(run)
-  edges = @edges(end)
-  is_plain = edges.all(edge => edge.width == 0)
-  if not is_plain and @is_inside_out() { fail DrawingError.inside_out }
-  if @widths.any((first_line, _) => first_line >= end) { fail DrawingError.unused_allowance }
-  if is_plain { return @piece }
+  parts = @stitching_parts(run)
+  has_allowance = parts.any(part => part.is_edge() and part.width > 0)
+  if has_allowance and @is_inside_out() { fail DrawingError.inside_out }
+  if @has_unused_allowance(parts) { fail DrawingError.unused_allowance }
+  if not has_allowance { return @piece }
   if not stitching.is_closed(@piece.outline[..run]) { fail DrawingError.not_closed }
 
   Piece {
     name: @piece.name,
-    outline: cutting_lines(edges),
+    outline: checked_cutting_lines(StitchingLine(parts)),
     stitching: @piece.outline[..run],
     markings: @piece.outline[run..],
     grain: @piece.grain,
@@ -211,44 +211,46 @@ fn Draft.is_inside_out(self) -> Bool {
   false
 }
 
-// Returns how many of the stitching line's `run` lines are left without the slivers at its end.
-fn Draft.end_of_edges(self, run: Size) -> Int {
-  (start, last) = (@piece.outline[0].from, @piece.outline[run - 1])
-  ends_in_sliver = @kinds[run - 1] != :curve
-    and last.to == start
-    and last.from.is_near(start, stitching.longest_sliver)
-
-  var end = if ends_in_sliver { run - 1 } else { run }
-
-  // A piece with no allowance above 0 isn't refused over a sliver after an arc.
-  if @widths.any((_, width) => width > 0) {
-    while @kinds.get(end - 1) == :sliver { end -= 1 }
-  }
-
-  end
-}
-
-// Returns the stitching line's edges, which are the lines before `end`, less the slivers.
-fn Draft.edges(self, end: Int) -> List<Edge> {
+// Returns the first `run` lines, each with its kind and its width. Only here is it decided which
+// lines are slivers.
+fn Draft.stitching_parts(self, run: Size) -> List<Part> {
   claim if @has_no_allowance() {
-    every edge in result { edge.width == 0 }
+    every part in result { part.width == 0 }
   }
 
-  var edges = List<Edge>(), width = 0
-  for i, line in @piece.outline[..end] {
-    width = @widths.get(i) else width
-    if @kinds[i] != :sliver {
-      edges.push(Edge { line, width, is_curved: @kinds[i] == :curve })
+  // An arc's end can only be typed rounded. That does no harm if every width is 0, so the line to
+  // it then stays an edge, and an `allowance 0` before it isn't refused.
+  are_all_widths_0 = @widths.all((_, width) => width == 0)
+
+  var parts = List<Part>(), width = 0
+  for i, line in @piece.outline[..run] {
+    is_closing = i == run - 1 and line.to == @piece.outline[0].from
+    is_typed_end = @sources[i] == :line_after_arc and not are_all_widths_0
+    kind: Kind = if @sources[i] == :curve {
+      :curve
+    } else if (is_closing or is_typed_end) and line.to.is_near(line.from, longest_sliver) {
+      :sliver
+    } else {
+      :straight
     }
+
+    width = @widths.get(i) else width
+    parts.push(Part { line, kind, width })
   }
 
-  edges
+  parts
 }
 
-fn cutting_lines(edges: [Edge]) -> List<Segment> {
-  if stitching.meets_itself(edges) { fail DrawingError.meets_itself }
+// Whether an `allowance` comes after the last edge of the stitching line.
+fn Draft.has_unused_allowance(self, parts: [Part]) -> Bool {
+  last_edge = parts.find_last_where(part => part.is_edge()) else return not @widths.is_empty()
+  @widths.any((first_line, _) => first_line > last_edge)
+}
 
-  around = allowance.cutting_lines(edges).flat_map(closed => closed)
+fn checked_cutting_lines(take stitched: StitchingLine) -> List<Segment> {
+  if stitching.meets_itself(stitched) { fail DrawingError.meets_itself }
+
+  around = allowance.cutting_lines(stitched).flat_map(closed => closed)
   if around.any(line => max(line.to.x.abs(), line.to.y.abs()) > max_coordinate) {
     fail DrawingError.cut_out_of_range
   }

@@ -1,15 +1,17 @@
-// Decides whether a stitching line can be given an allowance, and where its outside is. A gap
-// between one edge and the next is a sliver, and so is one between the last and the first.
+// Decides whether a stitching line can be given an allowance, and where its outside is.
 import ./geometry { Rect, Segment, mm, segment }
 import ./line_index { LineIndex }
 
 pub const longest_sliver = mm
 
-// What drew a line. A `curve` is one of the short lines that stand for a curve or an arc.
+// A `curve` is one of the short lines that stand for a curve or an arc. Those and the `straight`
+// lines are edges, and a `sliver` counts as the corner between two edges.
 pub type Kind = straight | curve | sliver
 
-// An edge of the stitching line, and its allowance.
-pub data Edge { line: Segment, width: Int, is_curved: Bool = false }
+// One line of a stitching line, and its allowance. A sliver's width counts for nothing.
+pub data Part { line: Segment, kind: Kind, width: Int = 0 }
+
+pub fn Part.is_edge(self) -> Bool { @kind != :sliver }
 
 // Rounding alone can't part a line by this many micrometers from one that retraces it.
 const least_parting = 3
@@ -19,46 +21,66 @@ pub fn is_closed(run: [Segment]) -> Bool {
   run[run.size - 1].to.is_near(run[0].from, longest_sliver)
 }
 
-// Whether it crosses or touches itself, other than beside a sliver or a tapered corner.
-pub fn meets_itself(edges: [Edge]) -> Bool {
-  if edges.size < 3 { return true }
+// The parts make one closed line, and positions wrap around it. The first part is an edge, and
+// there's at most one sliver between two edges.
+pub type StitchingLine {
+  pub readonly parts: List<Part>,
+  pub readonly index: LineIndex,  // It has each part's line, at the same position.
+  pub readonly twice_area: i128,
+  bounds: Rect,
+}
 
-  ring = Ring(edges)
-  corners = ring.corners_ahead()
-  for i in 0..ring.size() {
-    for other in ring.index.collisions(i, 0) {
-      is_excused = corners[i].any(corner => ring.excuses(corner, i, other))
-        or corners[other].any(corner => ring.excuses(corner, other, i))
+// Takes the parts as they were drawn, which have to include an edge. Any gap at the start is a
+// sliver too. Slivers in a row become one, or none if they end where they began.
+pub fn StitchingLine.new(drawn: [Part]) -> StitchingLine {
+  first = drawn.find_where(part => part.is_edge()) else panic("a stitching line has an edge")
+  gap = Part { line: segment(drawn[drawn.size - 1].line.to, drawn[0].line.from), kind: :sliver }
+
+  var parts = List<Part>()
+  for part in drawn[first..] + [gap] + drawn[..first] {
+    if part.is_edge() or parts[parts.size - 1].is_edge() {
+      parts.push(part)
+    } else {
+      parts[parts.size - 1].line.to = part.line.to
+    }
+  }
+
+  parts.retain(part => part.line.from != part.line.to)
+  lines = parts.map(part => part.line)
+  (twice_area, bounds) = (geometry.twice_area(lines), geometry.bounds(lines))
+  StitchingLine { parts, index: LineIndex(lines), twice_area, bounds }
+}
+
+pub fn StitchingLine.size(self) -> Int { @parts.size }
+
+pub fn StitchingLine.part(self, position: Int) -> Part { @parts[position.floor_mod(@size())] }
+
+pub fn StitchingLine.line(self, position: Int) -> Segment { @part(position).line }
+
+// Whether the piece is on the line's right.
+fn StitchingLine.is_clockwise(self) -> Bool { @twice_area < 0 }
+
+// Returns the same line, running so that the piece is on its left.
+pub fn StitchingLine.counterclockwise(take self) -> StitchingLine {
+  if not @is_clockwise() { return self }
+  StitchingLine(@parts.reversed().map(part => Part { ..part, line: part.line.reversed() }))
+}
+
+// Whether it crosses or touches itself, other than beside a sliver or a tapered corner.
+pub fn meets_itself(stitched: StitchingLine) -> Bool {
+  if stitched.parts.count(part => part.is_edge()) < 3 { return true }
+
+  corners = stitched.corners_ahead()
+  for i in 0..stitched.size() {
+    for other in stitched.index.collisions(i, 0) {
+      is_excused = corners[i].any(corner => stitched.excuses(corner, i, other))
+        or corners[other].any(corner => stitched.excuses(corner, other, i))
       if not is_excused { return true }
     }
   }
 
   false
 }
-
-// The edges and the gaps between them, as one closed line. Positions wrap around it.
-type Ring { index: LineIndex, kinds: List<Kind>, twice_area: i128 }
-
-fn Ring.new(edges: [Edge]) -> Ring {
-  var lines = List<Segment>(), kinds = List<Kind>()
-  for i, edge in edges {
-    lines.push(edge.line)
-    kinds.push(if edge.is_curved { :curve } else { :straight })
-
-    gap = segment(edge.line.to, edges[(i + 1) % edges.size].line.from)
-    if gap.from != gap.to {
-      lines.push(gap)
-      kinds.push(:sliver)
-    }
-  }
-
-  twice_area = geometry.twice_area(lines)
-  Ring { index: LineIndex(lines), kinds, twice_area }
-}
-
-fn Ring.size(self) -> Int { @kinds.size }
-
-fn Ring.line(self, position: Int) -> Segment { @index.lines[position.floor_mod(@size())] }
 
 // A corner's two sides, for as far as they run side by side: the lines from `tail` to `arriving`,
 // and those from `leaving` to `head`. Any sliver is on both. The sides can cross because of that
@@ -67,11 +89,11 @@ fn Ring.line(self, position: Int) -> Segment { @index.lines[position.floor_mod(@
 data Corner { tail: Int, arriving: Int, leaving: Int, head: Int }
 
 // Returns, for each line, the corners whose arriving side it's on.
-fn Ring.corners_ahead(self) -> List<List<Corner>> {
+fn StitchingLine.corners_ahead(self) -> List<List<Corner>> {
   var corners = List.filled(@size(), List<Corner>())
-  has_curves = @kinds.has(:curve)
+  has_curves = @parts.any(part => part.kind == :curve)
   for at in 0..@size() {
-    if @kinds[at] != :sliver and not has_curves { continue }  // It couldn't excuse anything.
+    if @part(at).kind != :sliver and not has_curves { continue }  // It couldn't excuse anything.
     corner = @corner(at) else continue
     for i in corner.tail..=corner.arriving { corners[i.floor_mod(@size())].push(corner) }
   }
@@ -80,9 +102,9 @@ fn Ring.corners_ahead(self) -> List<List<Corner>> {
 }
 
 // Returns the corner at the end of a line, if it's a sliver or is sharp, and its sides ever part.
-fn Ring.corner(self, at: Int) -> Corner? {
-  is_sliver = @kinds[at] == :sliver
-  is_taper = @kinds[(at + 1) % @size()] != :sliver and is_sharp(@line(at), @line(at + 1))
+fn StitchingLine.corner(self, at: Int) -> Corner? {
+  is_sliver = @part(at).kind == :sliver
+  is_taper = @part(at + 1).kind != :sliver and is_sharp(@line(at), @line(at + 1))
   if not is_sliver and not is_taper { return none }
 
   // A gap is longer than a sliver if the one at the start follows one after an arc.
@@ -99,7 +121,7 @@ fn Ring.corner(self, at: Int) -> Corner? {
 }
 
 // Follows two sides from their corner, and returns the lines where they part by over `distance`.
-fn Ring.parting(self, arriving: Int, leaving: Int, distance: Int) -> (Int, Int)? {
+fn StitchingLine.parting(self, arriving: Int, leaving: Int, distance: Int) -> (Int, Int)? {
   tip = @line(leaving).from
   var tail = arriving, head = leaving
   while head - tail < @size() {
@@ -119,28 +141,21 @@ fn Ring.parting(self, arriving: Int, leaving: Int, distance: Int) -> (Int, Int)?
 }
 
 // Takes the positions of two lines that meet. The first is on the corner's arriving side.
-fn Ring.excuses(self, corner: Corner, first: Int, second: Int) -> Bool {
+fn StitchingLine.excuses(self, corner: Corner, first: Int, second: Int) -> Bool {
   if (second - corner.leaving).floor_mod(@size()) > corner.head - corner.leaving { return false }
 
   (a, b, has_sliver) = (@line(first), @line(second), corner.arriving == corner.leaving)
   is_retraced = a.cross(b) == 0 and a.dot(b) < 0
-  match (@kinds[first], @kinds[second]) {
+  match (@part(first).kind, @part(second).kind) {
     (:sliver, _) | (_, :sliver) => true
     (:straight, :straight) => has_sliver and not is_retraced
     else => has_sliver or is_sharp(a, b)
   }
 }
 
-// Returns the edges as one closed line, which goes straight across each gap.
-pub fn bridged(edges: [Edge]) -> List<Segment> { Ring(edges).index.lines }
-
-// Whether the piece is on the line's right.
-pub fn is_clockwise(edges: [Edge]) -> Bool { Ring(edges).twice_area < 0 }
-
 // Returns whether the corner after each edge points outward. The piece has to be on their left.
-pub fn outward_corners(edges: [Edge]) -> List<Bool> {
-  ring = Ring(edges)
-  area = geometry.bounds(ring.index.lines)
+pub fn StitchingLine.outward_corners(self) -> List<Bool> {
+  edges = @parts.filter(part => part.is_edge())
   List.filled_by(edges.size, i => {
     (before, after) = (edges[i].line, edges[(i + 1) % edges.size].line)
     if not is_sharp(before, after) { return before.cross(after) > 0 }
@@ -153,7 +168,7 @@ pub fn outward_corners(edges: [Edge]) -> List<Bool> {
       before
     }
 
-    ring.crossings_beyond(foremost, area) % 2 == 0
+    @crossings_beyond(foremost) % 2 == 0
   })
 }
 
@@ -162,9 +177,9 @@ fn is_sharp(first: Segment, second: Segment) -> Bool {
   first.cross(second).abs() < -first.dot(second)
 }
 
-// Counts the lines that `line` would cross if it were extended out of `area`.
-fn Ring.crossings_beyond(self, line: Segment, area: Rect) -> Int {
-  times = (area.width() + area.height()).ceil_div(line.length())
+// Counts the lines that `line` would cross if it were extended right out of the piece.
+fn StitchingLine.crossings_beyond(self, line: Segment) -> Int {
+  times = (@bounds.width() + @bounds.height()).ceil_div(line.length())
   far = line.to.moved((line.to.x - line.from.x) * times, (line.to.y - line.from.y) * times)
   @index.meeting(segment(line.to, far), 0).count(position => {
     other = @line(position)

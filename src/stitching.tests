@@ -3,9 +3,11 @@ import ./samples { polygon, run_through }
 
 fn backward(edges: [Segment]) -> List<Segment> { edges.reversed().map(edge => edge.reversed()) }
 
-fn ruled(lines: [Segment]) -> List<Edge> { lines.map(line => Edge { line, width: mm }) }
+fn ruled(lines: [Segment]) -> StitchingLine {
+  StitchingLine(lines.map(line => Part { line, kind: :straight, width: mm }))
+}
 
-fn either_way(lines: [Segment]) -> List<Edge> { ruled(each(copy lines, backward(lines))) }
+fn either_way(lines: [Segment]) -> StitchingLine { ruled(each(copy lines, backward(lines))) }
 
 fn square_ending_at(x: F64, y: F64) -> List<Segment> {
   run_through([(0.0, 0.0), (50.0, 0.0), (50.0, 50.0), (0.0, 50.0), (x, y)])
@@ -18,7 +20,7 @@ test "a line is closed if it ends within 1 mm of its start" {
 
 test "a line may be drawn in either direction" {
   square = square_ending_at(0.5, -0.5)
-  expect not is_clockwise(ruled(square)) and is_clockwise(ruled(backward(square)))
+  expect not ruled(square).is_clockwise() and ruled(backward(square)).is_clockwise()
 }
 
 test "a line that crosses, touches or retraces itself is found" {
