@@ -7,6 +7,7 @@ import io
 import printf
 import system
 import ./commands { SyntaxError }
+import ./draft { AllowanceError }
 import ./geometry { mm }
 import ./map_page
 import ./page_number
@@ -213,6 +214,7 @@ fn each_piece(file: cli.FileOrDash?, handle: fn(Piece) fails Failure) {
     match e {
       SyntaxError(error) => fail Failure.bad_pattern(line_number, error.message())
       DrawingError(error) => fail Failure.bad_pattern(line_number, error.message)
+      AllowanceError(error) => fail Failure.bad_pattern(line_number, error.message)
       io.Error(error) => fail Failure.unreadable("{error}")
       Failure(failure) => fail failure
     }

@@ -1,6 +1,7 @@
 import math { tau }
 import random
 import vectors { vec2 }
+import ./draft { AllowanceError }
 import ./drafting { Side, random_slip, toward, typed }
 import ./geometry { point }
 import ./ruling
@@ -176,7 +177,7 @@ test "an allowance needs a piece, and an edge of the stitching line after it" {
     "line 0 1; {given}; close",
     "line 0 1; {given}; line 0 0",
   )
-  expect read_one("{three_sides}; {unused}") fails DrawingError.unused_allowance
+  expect read_one("{three_sides}; {unused}") fails AllowanceError.unused_allowance
   expect read_one("{three_sides}; line 0 1.001; {given}; close") succeeds
 }
 
@@ -197,7 +198,7 @@ test "a curve's last line is an edge, however short" {
 
 test "with an allowance, the stitching line has to be closed and simple" {
   open = each("line 0 1.001", "move 0 50; line 0 0")
-  expect read_one("allowance 1; {three_sides}; {open}") fails DrawingError.not_closed
+  expect read_one("allowance 1; {three_sides}; {open}") fails AllowanceError.not_closed
 
   tangled = each(
     "{three_sides}; line 50 0; close",
@@ -206,14 +207,14 @@ test "with an allowance, the stitching line has to be closed and simple" {
     "move 0 0; line 0.5 0; close",
     "move 50 0; arc 0 0 360; arc 0 0 360",
   )
-  expect read_one("allowance 1; {tangled}") fails DrawingError.meets_itself
+  expect read_one("allowance 1; {tangled}") fails AllowanceError.meets_itself
 }
 
 test "the cutting line may be up to 100 m from zero" {
   (x, y) = each((99_990, 9), (-99_990, 9), (9, 99_990), (9, -99_990))
   drawing = "move 0 0; line {x} 0; line {x} {y}; line 0 {y}; close"
   expect read_one("allowance 10; {drawing}") succeeds
-  expect read_one("allowance 10.001; {drawing}") fails DrawingError.cut_out_of_range
+  expect read_one("allowance 10.001; {drawing}") fails AllowanceError.cut_out_of_range
 }
 
 test "a cape's neck has a cutting line, though its front opening is filled" {
@@ -245,7 +246,7 @@ test "only the one line of up to 1 mm that's straight after an arc is a sliver" 
     "move 0 0; line 500 0; curve 500 300 300 500 0 500; line 0 500.2",
     "move 0 0; line 500 0; line 0 500; line 0 500.2",
   )
-  expect read_one("allowance 15; {spur}; close") fails DrawingError.meets_itself
+  expect read_one("allowance 15; {spur}; close") fails AllowanceError.meets_itself
 }
 
 test "a line is closed or not by where its last sliver ends" {
@@ -254,12 +255,12 @@ test "a line is closed or not by where its last sliver ends" {
   ) succeeds
   expect read_one(
     "allowance 9; move 0 499.1; line 0 0; line 500 0; arc 0 0 90; line 0 500.9"
-  ) fails DrawingError.not_closed
+  ) fails AllowanceError.not_closed
 }
 
 test "a sliver after an arc doesn't use an allowance, but a piece that has none isn't refused" {
   expect read_one("{quarter}; line 0 501; allowance 5; close").cut_size() == (505, 501)
-  expect read_one("{quarter}; allowance 5; line 0 501") fails DrawingError.unused_allowance
+  expect read_one("{quarter}; allowance 5; line 0 501") fails AllowanceError.unused_allowance
   expect read_one("{quarter}; allowance 0; line 0 501") == read_one("{quarter}; line 0 501")
 }
 
@@ -369,7 +370,7 @@ test "a closed marking is refused just if it's over 1 mm past all four sides of 
   markings = each(diamond, "{notch}; {diamond}; {notch}; move 0 0")
 
   var problem = ""
-  _ = read_one("allowance {width}; {three_sides}; close; {markings}") catch DrawingError(error) {
+  _ = read_one("allowance {width}; {three_sides}; close; {markings}") catch AllowanceError(error) {
     problem = error.message
   }
 
@@ -475,7 +476,7 @@ test "a curve that really crosses, or all but retraces the whole line, is refuse
     "move 0 0; line 500 0; curve 500 300 300 500 0 500; line 0.3 500.1; close",
     "move 0 0; line 900 0; line 905 0; line 905 5; line 900 0.5; curve 600 -1.2 300 -1.2 0 0",
   )
-  expect read_one("allowance 15; {crossed}") fails DrawingError.meets_itself
+  expect read_one("allowance 15; {crossed}") fails AllowanceError.meets_itself
 }
 
 test "a sliver doesn't deepen a notch into a slit, beside an arc that bends away from the band" {
@@ -490,7 +491,7 @@ test "a sliver doesn't deepen a notch into a slit, beside an arc that bends away
 test "a width that only a sliver gets is no allowance, but makes a short last line a sliver too" {
   fan = "move 0 0; line 100 0; arc 0 0 45; allowance 5; line 70.7 70.7; allowance 0; arc 0 0 45"
   expect read_one("{fan}; close").stitching.is_empty()
-  expect read_one("{fan}; allowance 0; line 0 100.5") fails DrawingError.unused_allowance
+  expect read_one("{fan}; allowance 0; line 0 100.5") fails AllowanceError.unused_allowance
 }
 
 test "slivers in a row make one corner, even if they come first or end where they began" {
