@@ -15,7 +15,7 @@ const slack = 2.0
 // Anything that opens wider is the notch of an ordinary inward corner.
 const slit_flare = F64(2 * stitching.longest_sliver)
 
-// The line mustn't meet itself, as the module stitching judges.
+// The line mustn't meet itself, as the module crossings judges.
 pub fn cutting_lines(take drawn: StitchingLine) -> List<List<Segment>> {
   claim boundary.is_sound(result)
 

@@ -1,4 +1,5 @@
 import random
+import ./crossings
 import ./drafting
 import ./geometry { mm, point }
 import ./ruling { Band }
@@ -21,7 +22,7 @@ fn either_way(edges: [Part]) -> List<Part> {
 fn cutting_line(edges: [Part]) -> List<Segment> { cutting_lines(StitchingLine(edges)).join([]) }
 
 fn is_refused(edges: [Part]) -> Bool {
-  edges.is_empty() or stitching.meets_itself(StitchingLine(edges))
+  edges.is_empty() or crossings.meets_itself(StitchingLine(edges))
 }
 
 // The widths repeat, if there are fewer of them than edges.

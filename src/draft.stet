@@ -2,6 +2,7 @@
 import ./allowance
 import ./boundary
 import ./commands { max_coordinate }
+import ./crossings
 import ./geometry { Segment, mm }
 import ./piece { Piece }
 import ./stitching { Kind, Part, StitchingLine, longest_sliver }
@@ -70,7 +71,7 @@ pub fn Draft.finish(take self) -> Piece {
   if not stitching.is_closed(@lines[..run]) { fail AllowanceError.not_closed }
 
   stitched = StitchingLine(parts)
-  if stitching.meets_itself(stitched) { fail AllowanceError.meets_itself }
+  if crossings.meets_itself(stitched) { fail AllowanceError.meets_itself }
 
   around = allowance.cutting_lines(stitched).flat_map(closed => closed)
   if not is_in_range(around) { fail AllowanceError.cut_out_of_range }

@@ -1,4 +1,4 @@
-// Decides whether a stitching line can be given an allowance, and where its outside is.
+// A stitching line, as a ring of edges and slivers, and which side of it is outside the piece.
 import ./geometry { Rect, Segment, mm, segment }
 import ./line_index { LineIndex }
 
@@ -12,9 +12,6 @@ pub type Kind = straight | curve | sliver
 pub data Part { line: Segment, kind: Kind, width: Int = 0 }
 
 pub fn Part.is_edge(self) -> Bool { @kind != :sliver }
-
-// Rounding alone can't part a line by this many micrometers from one that retraces it.
-const least_parting = 3
 
 // Takes a run of lines as it was drawn, with its slivers.
 pub fn is_closed(run: [Segment]) -> Bool {
@@ -66,93 +63,6 @@ pub fn StitchingLine.counterclockwise(take self) -> StitchingLine {
   StitchingLine(@parts.reversed().map(part => Part { ..part, line: part.line.reversed() }))
 }
 
-// Whether it crosses or touches itself, other than beside a sliver or a tapered corner.
-pub fn meets_itself(stitched: StitchingLine) -> Bool {
-  if stitched.parts.count(part => part.is_edge()) < 3 { return true }
-
-  corners = stitched.corners_ahead()
-  for i in 0..stitched.size() {
-    for other in stitched.index.collisions(i, 0) {
-      is_excused = corners[i].any(corner => stitched.excuses(corner, i, other))
-        or corners[other].any(corner => stitched.excuses(corner, other, i))
-      if not is_excused { return true }
-    }
-  }
-
-  false
-}
-
-// A corner's two sides, for as far as they run side by side: the lines from `tail` to `arriving`,
-// and those from `leaving` to `head`. Any sliver is on both. The sides can cross because of that
-// sliver, or because a curve's lines stray from it. The sharper the corner, the further off they
-// do.
-data Corner { tail: Int, arriving: Int, leaving: Int, head: Int }
-
-// Returns, for each line, the corners whose arriving side it's on.
-fn StitchingLine.corners_ahead(self) -> List<List<Corner>> {
-  var corners = List.filled(@size(), List<Corner>())
-  has_curves = @parts.any(part => part.kind == :curve)
-  for at in 0..@size() {
-    if @part(at).kind != :sliver and not has_curves { continue }  // It couldn't excuse anything.
-    corner = @corner(at) else continue
-    for i in corner.tail..=corner.arriving { corners[i.floor_mod(@size())].push(corner) }
-  }
-
-  corners
-}
-
-// Returns the corner at the end of a line, if it's a sliver or is sharp, and its sides ever part.
-fn StitchingLine.corner(self, at: Int) -> Corner? {
-  is_sliver = @part(at).kind == :sliver
-  is_taper = @part(at + 1).kind != :sliver and is_sharp(@line(at), @line(at + 1))
-  if not is_sliver and not is_taper { return none }
-
-  // A gap is longer than a sliver if the one at the start follows one after an arc.
-  var distance = max(longest_sliver, if is_sliver { @line(at).length() } else { 0 })
-  while distance >= least_parting {
-    if @parting(if is_sliver { at - 1 } else { at }, at + 1, distance) is some((tail, head)) {
-      return Corner { tail, arriving: at, leaving: if is_sliver { at } else { at + 1 }, head }
-    }
-
-    distance /= 2  // The whole piece may be thinner than that.
-  }
-
-  none
-}
-
-// Follows two sides from their corner, and returns the lines where they part by over `distance`.
-fn StitchingLine.parting(self, arriving: Int, leaving: Int, distance: Int) -> (Int, Int)? {
-  tip = @line(leaving).from
-  var tail = arriving, head = leaving
-  while head - tail < @size() {
-    (ahead, behind) = (@line(head).to, @line(tail).from)
-    if tip.is_near(ahead, distance) or @line(tail).is_near(ahead, distance) {
-      head += 1
-    } else if tip.is_near(behind, distance) or @line(head).is_near(behind, distance) {
-      tail -= 1
-    } else {
-      // Crossed sides with more area than the rest would put the allowance on the inside.
-      between = geometry.twice_area(List.filled_by(head - tail - 1, i => @line(tail + 1 + i)))
-      return if (@twice_area - between < 0) == (@twice_area < 0) { (tail, head) } else { none }
-    }
-  }
-
-  none
-}
-
-// Takes the positions of two lines that meet. The first is on the corner's arriving side.
-fn StitchingLine.excuses(self, corner: Corner, first: Int, second: Int) -> Bool {
-  if (second - corner.leaving).floor_mod(@size()) > corner.head - corner.leaving { return false }
-
-  (a, b, has_sliver) = (@line(first), @line(second), corner.arriving == corner.leaving)
-  is_retraced = a.cross(b) == 0 and a.dot(b) < 0
-  match (@part(first).kind, @part(second).kind) {
-    (:sliver, _) | (_, :sliver) => true
-    (:straight, :straight) => has_sliver and not is_retraced
-    else => has_sliver or is_sharp(a, b)
-  }
-}
-
 // Returns whether the corner after each edge points outward. The piece has to be on their left.
 pub fn StitchingLine.outward_corners(self) -> List<Bool> {
   edges = @parts.filter(part => part.is_edge())
@@ -173,7 +83,7 @@ pub fn StitchingLine.outward_corners(self) -> List<Bool> {
 }
 
 // Whether the second line heads back along the first, to within 45 degrees.
-fn is_sharp(first: Segment, second: Segment) -> Bool {
+pub fn is_sharp(first: Segment, second: Segment) -> Bool {
   first.cross(second).abs() < -first.dot(second)
 }
 

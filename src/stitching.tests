@@ -1,4 +1,5 @@
 import math { tau }
+import ./crossings { meets_itself }
 import ./samples { polygon, run_through }
 
 fn backward(edges: [Segment]) -> List<Segment> { edges.reversed().map(edge => edge.reversed()) }
