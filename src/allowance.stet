@@ -2,89 +2,81 @@
 // led along all the bands' outer sides and around the corners between them. That line has loops
 // wherever bands overlap, so the cutting lines are the boundary of all that it winds around.
 import vectors { Vec2, vec2 }
+import ./band { BandEnd, heading, right_of, slack }
 import ./boundary
 import ./curves { vector }
-import ./geometry { Point, Segment, closed_line, segment }
-import ./stitching { Part, StitchingLine }
-
-// A band that's this many micrometers past a place counts as ending at it. Otherwise, rounding
-// could open a crack between two bands that only just overlap.
-const slack = 2.0
-
-// A slit may widen by this much from its sliver, since a sliver or an arc tilts its sides a little.
-// Anything that opens wider is the notch of an ordinary inward corner.
-const slit_flare = F64(2 * stitching.longest_sliver)
+import ./geometry { Point, Segment, closed_line }
+import ./slit
+import ./stitching { Side, StitchingLine }
 
 // The line mustn't meet itself, as the module crossings judges.
 pub fn cutting_lines(take drawn: StitchingLine) -> List<List<Segment>> {
   claim boundary.is_sound(result)
 
   stitched = drawn.counterclockwise()
-  edges = stitched.parts.filter(part => part.is_edge())
   var path = List<Point>(), patches = List<List<Segment>>()
-  for i, is_outward in stitched.outward_corners() {
-    corner = Corner(edges[i], edges[(i + 1) % edges.size], is_outward)
-    turn = corner.path(edges, i)
+  for position, part in stitched.parts {
+    if not part.is_edge() { continue }
+    corner = Corner(stitched, position)
+    turn = corner.path()
     path += turn
-    if corner.is_sliver() { patches.push(corner.patch(turn)) }
+    if corner.has_sliver { patches.push(corner.patch(turn)) }
   }
 
   boundary.of([closed_line(path)] + patches + [stitched.index.lines])
 }
 
-// One end of a band. It runs from `base` on the stitching line to `outer`, and `heading` is the
-// unit vector that the band would be extended along.
-data BandEnd { base: Vec2<F64>, outer: Vec2<F64>, heading: Vec2<F64> }
+// Where one edge's band ends and the next one's begins. Both ends are measured from `origin`, and
+// their bases are the same, except at a sliver.
+type Corner {
+  origin: Point,
+  before: BandEnd,
+  after: BandEnd,
+  arriving: Side,
+  leaving: Side,
+  is_before_wider: Bool,  // It's true in a tie.
+  is_outward: Bool,
+  has_sliver: Bool,
+  reach: F64,  // How far a band may be extended.
+}
 
-fn BandEnd.width(self) -> F64 { (@outer - @base).length() }
+// Returns the corner after the edge at `position`. The piece has to be on the line's left.
+fn Corner.new(stitched: StitchingLine, position: Int) -> Corner {
+  (first, second) = (stitched.part(position), stitched.part(stitched.next_edge(position)))
+  (toward, away) = (heading(first.line), heading(second.line))
+  base = vector(second.line.from) - vector(first.line.to)
+  before = BandEnd {
+    base: vec2(0.0, 0.0),
+    outer: right_of(toward) * F64(first.width),
+    heading: toward,
+  }
 
-// How far a place is beyond the band's end.
-fn BandEnd.gap_to(self, at: Vec2<F64>) -> F64 { (at - @base).dot(@heading) }
+  after = BandEnd { base, outer: base + right_of(away) * F64(second.width), heading: -away }
+  (arriving, leaving) = stitched.sides_after(position)
 
-fn BandEnd.extended(self, by: F64) -> Vec2<F64> { @outer + @heading * by }
-
-// The two bands' ends are measured from `origin`, which keeps them precise far from zero. Their
-// bases are the same, except at a sliver.
-data Corner { origin: Point, before: BandEnd, after: BandEnd, is_outward: Bool, reach: F64 }
-
-fn Corner.new(before: Part, after: Part, is_outward: Bool) -> Corner {
-  (arriving, leaving) = (heading(before.line), heading(after.line))
-  base = vector(after.line.from) - vector(before.line.to)
   Corner {
-    origin: before.line.to,
-    before: BandEnd {
-      base: vec2(0.0, 0.0),
-      outer: right_of(arriving) * F64(before.width),
-      heading: arriving,
-    },
-    after: BandEnd { base, outer: base + right_of(leaving) * F64(after.width), heading: -leaving },
-    is_outward,
-    reach: F64(2 * max(before.width, after.width)),
+    origin: first.line.to,
+    before,
+    after,
+    arriving,
+    leaving,
+    is_before_wider: before.width() >= after.width(),
+    is_outward: stitched.is_outward_after(position),
+    has_sliver: not stitched.part(position + 1).is_edge(),
+    reach: F64(2 * max(first.width, second.width)),
   }
 }
-
-fn Corner.is_sliver(self) -> Bool { @before.base != @after.base }
-
-fn heading(line: Segment) -> Vec2<F64> {
-  (vector(line.to) - vector(line.from)).normalize() else panic("an edge has a length")
-}
-
-fn right_of(ahead: Vec2<F64>) -> Vec2<F64> { vec2(ahead.y, -ahead.x) }
 
 fn Corner.place(self, at: Vec2<F64>) -> Point { @origin.moved(rounded(at.x), rounded(at.y)) }
 
 fn rounded(length: F64) -> Int { length.round().to_int() else panic("a corner is finite") }
 
 // Leads from one band's outer side to the next's. Where they overlap, it goes in to the stitching
-// line and out again, along both their ends. This is the corner that follows `edges[position]`.
-fn Corner.path(self, edges: [Part], position: Int) -> List<Point> {
-  overlap: List<Vec2<F64>> = [@before.outer, @by_width().0.base, @after.outer]
-  (@extension() else @across_slit(edges, position) else @step() else overlap).map(at => @place(at))
-}
-
-// The wider band's end comes first.
-fn Corner.by_width(self) -> (BandEnd, BandEnd) {
-  if @before.width() >= @after.width() { (@before, @after) } else { (@after, @before) }
+// line and out again, along both their ends.
+fn Corner.path(self) -> List<Point> {
+  base = if @is_before_wider { @before.base } else { @after.base }
+  overlap: List<Vec2<F64>> = [@before.outer, base, @after.outer]
+  (@extension() else @across_slit() else @step() else overlap).map(at => @place(at))
 }
 
 // Covers a sliver's corner. Where the ends overshoot, its path alone can leave out part of a band.
@@ -92,56 +84,14 @@ fn Corner.patch(self, path: [Point]) -> List<Segment> {
   closed_line(path + [@place(@after.base), @origin])
 }
 
-// At a square inward corner, a sliver can leave a slit between the wider band's end and the
-// stitching line. This path takes that in. Returns none if there's no slit.
-fn Corner.across_slit(self, edges: [Part], position: Int) -> List<Vec2<F64>>? {
-  if not @is_sliver() { return none }
-
-  (wider, narrower) = @by_width()
-  up = try (wider.outer - wider.base).normalize()
-  wall = @wall_of_slit(edges, position, up)
-  mouth = try wall.last()
-
-  var path: List<Vec2<F64>> = [narrower.outer, narrower.base]
-  path += wall.map(at => at + wider.heading * slack)
-
-  // The band's outer side runs on to the wall's end, or else the path crosses to the band's end.
-  short_by = (wider.outer - mouth).dot(up)
-  if short_by > slack or wider.gap_to(mouth) < 0.0 {
-    path.extend([wider.outer - up * short_by, wider.outer])
+// Returns none if there's no slit.
+fn Corner.across_slit(self) -> List<Vec2<F64>>? {
+  if not @has_sliver { return none }
+  if @is_before_wider {
+    slit.find(@before, @after, @leaving, @origin)?.path().reversed()
+  } else {
+    slit.find(@after, @before, @arriving, @origin)?.path()
   }
-
-  if wider == @before { path.reversed() } else { path }
-}
-
-// Follows the stitching line up the slit, until it turns away or has passed the wider band.
-fn Corner.wall_of_slit(self, edges: [Part], position: Int, up: Vec2<F64>) -> List<Vec2<F64>> {
-  (wider, sliver) = (@by_width().0, @after.base.length())
-  var wall = List<Vec2<F64>>()
-  for step in 0..edges.size {
-    line = if wider == @before {
-      edges[(position + 1 + step) % edges.size].line
-    } else {
-      edges[(position - step).floor_mod(edges.size)].line.reversed()
-    }
-
-    (along, from) = (heading(line), vector(line.from) - vector(@origin))
-    if along.dot(up) <= along.dot(wider.heading).abs() { break }
-
-    needed = (wider.outer - from).dot(up) / along.dot(up)
-    end = from + along * min(F64(line.length()), needed)
-    if needed <= 0.0 or wider.gap_to(end) < -sliver - slit_flare { break }
-
-    // It opens into a notch, so only the part that would be shut without the sliver is a slit.
-    if wider.gap_to(end) > sliver + slit_flare {
-      while wall.last() is some(at) and wider.gap_to(at) > sliver { wall.truncate(wall.size - 1) }
-      break
-    }
-
-    wall.push(end)
-  }
-
-  wall
 }
 
 // At an outward corner, both outer sides are extended until they meet, or as far as they may reach.

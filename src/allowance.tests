@@ -1,9 +1,10 @@
 import random
 import ./crossings
 import ./drafting
-import ./geometry { mm, point }
+import ./geometry { mm, point, segment }
 import ./ruling { Band }
 import ./samples { polygon, run_through }
+import ./stitching { Part }
 import ./survey { holds, lines_of, places_on }
 import ./turn { Turn }
 

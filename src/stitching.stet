@@ -63,23 +63,20 @@ pub fn StitchingLine.counterclockwise(take self) -> StitchingLine {
   StitchingLine(@parts.reversed().map(part => Part { ..part, line: part.line.reversed() }))
 }
 
-// Returns whether the corner after each edge points outward. The piece has to be on their left.
-pub fn StitchingLine.outward_corners(self) -> List<Bool> {
-  edges = @parts.filter(part => part.is_edge())
-  List.filled_by(edges.size, i => {
-    (before, after) = (edges[i].line, edges[(i + 1) % edges.size].line)
-    if not is_sharp(before, after) { return before.cross(after) > 0 }
+// Returns the position of the edge that follows the one at `position`, past any sliver.
+pub fn StitchingLine.next_edge(self, position: Int) -> Int {
+  if @part(position + 1).is_edge() { position + 1 } else { position + 2 }
+}
 
-    // A sharp corner's sides may be parallel or crossed, so their headings can't tell a point from
-    // the end of a slit. But what lies beyond a point is outside the piece.
-    foremost = if before.dot(segment(before.to, after.from)) > 0 {
-      after.reversed()
-    } else {
-      before
-    }
+// Whether the corner after the edge at `position` points outward. The piece has to be on the left.
+pub fn StitchingLine.is_outward_after(self, position: Int) -> Bool {
+  (before, after) = (@line(position), @line(@next_edge(position)))
+  if not is_sharp(before, after) { return before.cross(after) > 0 }
 
-    @crossings_beyond(foremost) % 2 == 0
-  })
+  // A sharp corner's sides may be parallel or crossed, so their headings can't tell a point from
+  // the end of a slit. But what lies beyond a point is outside the piece.
+  foremost = if before.dot(segment(before.to, after.from)) > 0 { after.reversed() } else { before }
+  @crossings_beyond(foremost) % 2 == 0
 }
 
 // Whether the second line heads back along the first, to within 45 degrees.
@@ -95,4 +92,30 @@ fn StitchingLine.crossings_beyond(self, line: Segment) -> Int {
     other = @line(position)
     (line.side_of(other.from) < 0) != (line.side_of(other.to) < 0) and not other.is_near(line.to, 0)
   })
+}
+
+// One side of a corner. It gives each edge in turn, heading away from the corner, once around.
+pub type Side { parts: [Part], start: Int, is_forward: Bool, passed: Int = 0 }
+
+// Returns the sides that arrive at and leave the corner after the edge at `position`.
+pub fn StitchingLine.sides_after(self, position: Int) -> (Side, Side) {
+  (
+    Side { parts: @parts, start: position, is_forward: false },
+    Side { parts: @parts, start: position + 1, is_forward: true },
+  )
+}
+
+pub Side is Iterator {
+  fn next(edit self) -> Segment? {
+    while @passed < @parts.size {
+      position = if @is_forward { @start + @passed } else { @start - @passed }
+      part = @parts[position.floor_mod(@parts.size)]
+      @passed += 1
+      if part.is_edge() {
+        return if @is_forward { part.line } else { part.line.reversed() }
+      }
+    }
+
+    none
+  }
 }
