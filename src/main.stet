@@ -18,7 +18,7 @@ import ./reader { DrawingError, Reader }
 import ./shapes { Shape }
 import ./sheet_page
 import ./spelling
-import ./tiling
+import ./tiling { Tiling }
 
 // Splits full-size pattern pieces into printer pages, and writes a PDF to standard output.
 data Options {
@@ -46,23 +46,40 @@ type Failure =
 
 const too_long = Failure.unwritable("a PDF can't hold more than 10 GB")
 
-// The PDF that's on its way to standard output.
-type Printer {
-  paper: Paper,
-  window: Window,
-  is_numbered: Bool,
-  document: Document,
-  piece_count: Int = 0,
-  page_count: Int = 0,  // A plan counts these too, though its document stays empty.
+// A piece and its chosen tiling, ready to be printed or planned.
+type Job { title: Text, piece: Piece, chosen: Tiling }
+
+// `place` counts the pieces from 1.
+fn Job.new(place: Int, take piece: Piece, window: Window) -> Job {
+  claim result.piece == old piece
+  claim identical(result.chosen, tiling.fewest_sheets(old piece, window))
+
+  title = "{place}. {printf.replace_control_chars(piece.name)}"
+  chosen = tiling.fewest_sheets(piece, window)
+  Job { title, piece, chosen }
 }
+
+// Counts the map and the sheets.
+fn Job.page_count(self) -> Int { 1 + @chosen.sheet_count() }
+
+// A piece's report starts with this.
+fn Job.summary(self) -> Text { "{@title}: {@chosen.summary()}" }
+
+// With --number, it ends with this.
+fn Job.page_range(self, pages_before: Int) -> Text {
+  "; pages {pages_before + 1} to {pages_before + @page_count()}"
+}
+
+// The PDF that's on its way to standard output.
+type Printer { paper: Paper, window: Window, is_numbered: Bool, document: Document }
 
 fn Printer.new(paper: Paper, window: Window, is_numbered: Bool) -> Printer {
   Printer { paper, window, is_numbered, document: Document.new(paper, has_stamps: is_numbered) }
 }
 
-fn Printer.print(edit self, piece: Piece) {
+fn Printer.print(edit self, job: Job) {
   // The map is drawn first, and then each chosen sheet, once.
-  spec chosen = tiling.fewest_sheets(piece, old @window)
+  spec chosen = job.chosen
   claim before map_page.draw(drawn, _, paper) { identical(drawn, chosen) and paper == old @paper }
   claim before sheet_page.draw(drawn, cell, _, paper) {
     identical(drawn, chosen)
@@ -93,76 +110,39 @@ fn Printer.print(edit self, piece: Piece) {
   claim if fails { io.write_stdout failed or Document.add_page failed }
 
   // The report names just the pages that the PDF gained, which are as many as a plan counts.
+  spec earlier = old @document.page_count()
   claim if succeeds {
-    @page_count == old @page_count + 1 + chosen.sheet_count()
-      and @document.page_count() == old @document.page_count() + 1 + chosen.sheet_count()
-      and io.print_error called
+    @document.page_count() == earlier + 1 + chosen.sheet_count() and io.print_error called
   }
 
   claim before io.print_error(line) {
     if old @is_numbered {
-      line.ends_with(
-        "; pages {old @page_count + 1} to {old @page_count + 1 + chosen.sheet_count()}"
-      )
+      line.ends_with("; pages {earlier + 1} to {earlier + 1 + chosen.sheet_count()}")
     }
   }
 
-  title = @next_title(piece)
-  spelled = spelling.for_paper(title)
-  best = tiling.fewest_sheets(piece, @window)
-  @write_page(map_page.draw(best, spelled, @paper))
-  for cell in best.in_reading_order() { @write_page(sheet_page.draw(best, cell, spelled, @paper)) }
-
-  pages = @next_pages(best.sheet_count())
-  io.print_error("{title}: {best.summary()}{pages}")
-}
-
-// Reports what `print` would use, and how much fabric the piece takes.
-fn Printer.plan(edit self, piece: Piece) {
-  spec chosen = tiling.fewest_sheets(piece, old @window)
-  claim @page_count == old @page_count + 1 + chosen.sheet_count()
-  claim if succeeds and @is_numbered {
-    last write(line) returned _
-      and line.ends_with("; pages {old @page_count + 1} to {@page_count}\n")
+  pages = if @is_numbered { job.page_range(@document.page_count()) } else { "" }
+  title = spelling.for_paper(job.title)
+  @write_page(map_page.draw(job.chosen, title, @paper))
+  for cell in job.chosen.in_reading_order() {
+    @write_page(sheet_page.draw(job.chosen, cell, title, @paper))
   }
 
-  title = @next_title(piece)
-  (width, height) = piece.cut_size()
-  best = tiling.fewest_sheets(piece, @window)
-  pages = @next_pages(best.sheet_count())
-  write("{title}: {best.summary()}; cut {width} x {height} mm{pages}\n")
-}
-
-fn Printer.next_title(edit self, piece: Piece) -> Text {
-  @piece_count += 1
-  "{@piece_count}. {printf.replace_control_chars(piece.name)}"
-}
-
-// Counts a piece's map and sheets, and returns the end of its report.
-fn Printer.next_pages(edit self, sheet_count: Int) -> Text {
-  first = @page_count + 1
-  @page_count = first + sheet_count
-  if @is_numbered { "; pages {first} to {@page_count}" } else { "" }
+  io.print_error("{job.summary()}{pages}")
 }
 
 fn Printer.write_page(edit self, shapes: [Shape]) {
   write(@document.add_page(shapes) catch TooLong(_) { fail too_long })
 }
 
-// Ends the output. A plan has no PDF to end, but may have a total.
-fn Printer.finish(edit self, reports_total: Bool) {
+fn Printer.finish(edit self) {
   // The PDF doesn't end before its pages have their numbers.
   claim before Document.finish {
     if old @is_numbered { Printer.number_pages returned _ }
   }
 
-  claim if succeeds and reports_total {
-    last write(line) returned _ and line == "{old @page_count} pages in all\n"
-  }
-
   if @is_numbered { @number_pages() }
   write(@document.finish() catch TooLong(_) { fail too_long })
-  if reports_total { write("{@page_count} pages in all\n") }
 }
 
 // The pages went out before their total was known, so their numbers follow as stamps.
@@ -194,19 +174,46 @@ fn Printer.number_pages(edit self) {
   }
 }
 
+// The reports that --plan writes in place of a PDF.
+type Planner { is_numbered: Bool, page_count: Int = 0 }
+
+// Reports what printing would use, and how much fabric the piece takes.
+fn Planner.plan(edit self, job: Job) {
+  claim @page_count == old @page_count + 1 + job.chosen.sheet_count()
+  claim if succeeds and @is_numbered {
+    last write(line) returned _
+      and line.ends_with("; pages {old @page_count + 1} to {@page_count}\n")
+  }
+
+  (width, height) = job.piece.cut_size()
+  pages = if @is_numbered { job.page_range(@page_count) } else { "" }
+  @page_count += job.page_count()
+  write("{job.summary()}; cut {width} x {height} mm{pages}\n")
+}
+
+fn Planner.finish(self) {
+  claim if succeeds and @is_numbered {
+    last write(line) returned _ and line == "{@page_count} pages in all\n"
+  }
+
+  if @is_numbered { write("{@page_count} pages in all\n") }
+}
+
 // This isn't buffered, so a page has left the program by the time it returns.
 fn write(text: Str) {
   io.write_stdout(text) catch e { fail Failure.unwritable("{e}") }
 }
 
 // Calls `handle` with each piece, before it reads the line after that piece's `end`.
-fn each_piece(file: cli.FileOrDash?, handle: fn(Piece) fails Failure) {
-  var pieces = Reader.new(), line_number = 0
+fn each_job(file: cli.FileOrDash?, window: Window, handle: fn(Job) fails Failure) {
+  var pieces = Reader.new(), line_number = 0, piece_count = 0
   {
     var input = io.reader_or_stdin(file?.path())
     while input.read_line() is some(line) {
       line_number += 1
-      if pieces.feed(line) is some(piece) { handle(piece) }
+      piece = pieces.feed(line) else continue
+      piece_count += 1
+      handle(Job(piece_count, piece, window))
     }
 
     pieces.check_ended()
@@ -219,6 +226,26 @@ fn each_piece(file: cli.FileOrDash?, handle: fn(Piece) fails Failure) {
       Failure(failure) => fail failure
     }
   }
+
+  if piece_count == 0 { fail Failure.no_pieces }
+}
+
+fn print_all(options: Options, window: Window) {
+  var printer = Printer.new(options.paper, window, is_numbered: options.number)
+  each_job(options.file, window, job => printer.print(job)) catch failure {
+    // The pieces before a mistake are whole, so they still make a PDF that can be printed.
+    if failure is not :unwritable(_) { printer.finish() }
+    fail failure
+  }
+
+  printer.finish()
+}
+
+// After a mistake there's no total, since it wouldn't be that of the whole input.
+fn plan_all(options: Options, window: Window) {
+  var planner = Planner { is_numbered: options.number }
+  each_job(options.file, window, job => planner.plan(job))
+  planner.finish()
 }
 
 fn run(options: Options, window: Window) {
@@ -230,49 +257,41 @@ fn run(options: Options, window: Window) {
   // No more is read until each piece that has ended has been printed, or planned.
   claim before io.Reader.read_line {
     if options.plan {
-      after Reader.feed returned some(_) { Printer.plan returned _ }
+      after Reader.feed returned some(_) { Planner.plan returned _ }
     } else {
       after Reader.feed returned some(_) { Printer.print returned _ }
     }
   }
 
   // A plan has no pages, and a PDF has no report in it.
-  claim if options.plan { Document.add_page never called } else { Printer.plan never called }
+  claim if options.plan { Document.add_page never called } else { Planner.plan never called }
 
-  // What's printed is the piece that was just read, on the paper that was asked for.
-  claim before Printer.print(used, piece) {
+  // What's printed or planned is the best tiling of the piece that was just read, on the paper that
+  // was asked for.
+  claim before Printer.print(used, job) {
     used.paper == options.paper
       and used.window == window
+      and identical(job.chosen, tiling.fewest_sheets(job.piece, window))
       and last Reader.feed returned ended
-      and ended == piece
+      and ended == job.piece
   }
 
-  claim before Printer.plan(used, piece) {
-    used.window == window and last Reader.feed returned ended and ended == piece
+  claim before Planner.plan(_, job) {
+    identical(job.chosen, tiling.fewest_sheets(job.piece, window))
+      and last Reader.feed returned ended
+      and ended == job.piece
   }
 
-  // Pages are numbered just if that was asked for, and the reports count from the PDF's last page.
+  // Pages are numbered just if that was asked for.
   claim if not options.number { Document.add_stamp never called }
-  claim before Printer.print(used, _) {
-    used.is_numbered == options.number and used.page_count == used.document.page_count()
-  }
+  claim before Printer.print(used, _) { used.is_numbered == options.number }
+  claim before Printer.finish(used) { used.is_numbered == options.number }
+  claim before Planner.plan(used, _) { used.is_numbered == options.number }
+  claim before Planner.finish(used) { used.is_numbered == options.number }
 
-  claim before Printer.plan(used, _) { used.is_numbered == options.number }
-  claim before Printer.finish(used, _) { used.is_numbered == options.number }
+  claim never uses Stdout except [Printer.print, Printer.finish, Planner.plan, Planner.finish]
 
-  claim never uses Stdout except [Printer.print, Printer.plan, Printer.finish]
-
-  var printer = Printer.new(options.paper, window, is_numbered: options.number)
-  each_piece(options.file, piece => {
-    if options.plan { printer.plan(piece) } else { printer.print(piece) }
-  }) catch failure {
-    // The pieces before a mistake are whole, so they still make a PDF that can be printed.
-    if failure is not :unwritable(_) { printer.finish(reports_total: false) }
-    fail failure
-  }
-
-  if printer.piece_count == 0 { fail Failure.no_pieces }
-  printer.finish(reports_total: options.plan and options.number)
+  if options.plan { plan_all(options, window) } else { print_all(options, window) }
 }
 
 // Prints the failure, and returns its exit code.
