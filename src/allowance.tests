@@ -28,10 +28,10 @@ fn is_refused(edges: [Part]) -> Bool {
 
 // The widths repeat, if there are fewer of them than edges.
 fn cut(corners: [(Int, Int)], widths: [Int]) -> List<Segment> {
-  cutting_line(either_way(with_widths(polygon(corners).outline, widths)))
+  cutting_line(either_way(with_widths(polygon(corners).heavy, widths)))
 }
 
-fn shape(corners: [(Int, Int)]) -> List<Segment> { polygon(corners).outline }
+fn shape(corners: [(Int, Int)]) -> List<Segment> { polygon(corners).heavy }
 
 test "each edge gets its own width, and a fold gets none" {
   expect cut([(0, 0), (150, 0), (150, 200), (0, 200)], [15, 10, 40, 0])
@@ -183,8 +183,8 @@ fn with_windows(spaces: [(Int, Int)], turn: Turn) -> List<Part> {
   with_widths(closed_line(corners.map(corner => turn.point(corner))), [5])
 }
 
-fn hole_areas(edges: [Part]) -> List<F64> {
-  survey.loops_of(lines_of(cutting_line(edges)))[1..].map(hole => survey.area(hole)).sorted()
+fn space_areas(edges: [Part]) -> List<F64> {
+  survey.loops_of(lines_of(cutting_line(edges)))[1..].map(space => survey.area(space)).sorted()
 }
 
 test "each enclosed space is cut out if it's large enough, however thin it is" (
@@ -202,14 +202,14 @@ test "each enclosed space is cut out if it's large enough, however thin it is" (
   edges = either_way(with_windows(spaces, turn))
   ruling.check_cutting_line(lines_of(cutting_line(edges)), bands_of(edges))
 
-  found = hole_areas(edges)
+  found = space_areas(edges)
   expect found.size == expected.size
   for i, area in expected.sorted() { expect (found[i] / area - 1.0).abs() < 0.015 }
 }
 
 test "100 square millimeters is large enough" {
-  expect hole_areas(with_windows([(10_000, 10_000)], :upright)).size == 1
-  expect hole_areas(with_windows([(10_000, 9999)], :upright)).is_empty()
+  expect space_areas(with_windows([(10_000, 10_000)], :upright)).size == 1
+  expect space_areas(with_windows([(10_000, 9999)], :upright)).is_empty()
 }
 
 test "with any sliver, the cutting line is simple, leaves each allowance and doesn't stray" (

@@ -12,10 +12,15 @@ const clearance = 2
 // The boundary has no line shorter than this, in micrometers, and a flaw is padded by as much.
 const finest = 5
 
-// An enclosed space is filled if it has less area than a square with this side.
-const smallest_hole = 10 * mm
+// An enclosed space with less area than this is filled. It's 100 square millimeters.
+const least_space_area = 100 * mm * mm
 
-// Returns a closed line around all the shapes, and then one around each hole that they leave. A
+// Scans this far apart, both across and up, divide the shapes into squares of 81 square
+// millimeters. A space that no scan crosses lies within one square, and so is too small to keep. A
+// long thin one may lie between two scans one way, but those that run the other way cross it.
+const scan_pitch = 9 * mm
+
+// Returns a closed line around all the shapes, and then one around each space that they enclose. A
 // shape is one or more closed lines, and covers what they wind around. The shapes have to hang
 // together.
 pub fn of(shapes: [List<Segment>]) -> List<List<Segment>> {
@@ -113,23 +118,23 @@ fn Tangle.loops(self) -> List<List<Segment>> {
   for scan in @scans() {
     for start in @ends_of_gaps(scan) {
       if trail.passes(start) { continue }  // This spares a fringe a search at each of its gaps.
-      hole = @walk(start, edit trail) else continue
-      if -geometry.twice_area(hole) >= 2 * smallest_hole * smallest_hole { loops.push(hole) }
+      space = @walk(start, edit trail) else continue
+      if -geometry.twice_area(space) >= 2 * least_space_area { loops.push(space) }
     }
   }
 
   loops
 }
 
-// Lines right across the shapes both ways, so close together that no hole fits between them.
+// Lines right across the shapes both ways, which cross every space that's large enough to keep.
 fn Tangle.scans(self) -> List<Segment> {
-  (area, pitch) = (geometry.bounds(@index.lines).grown(1), smallest_hole - mm)
+  area = geometry.bounds(@index.lines).grown(1)
   var scans = List<Segment>()
-  for y in area.bottom..area.top by pitch {
+  for y in area.bottom..area.top by scan_pitch {
     scans.push(segment(point(area.left, y), point(area.right, y)))
   }
 
-  for x in area.left..area.right by pitch {
+  for x in area.left..area.right by scan_pitch {
     scans.push(segment(point(x, area.bottom), point(x, area.top)))
   }
 

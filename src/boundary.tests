@@ -2,7 +2,7 @@ import ./samples { Peg, polygon }
 import ./survey { holds, lines_of, places_on }
 import ./turn { Turn }
 
-fn shape(corners: [(Int, Int)]) -> List<Segment> { polygon(corners).outline }
+fn shape(corners: [(Int, Int)]) -> List<Segment> { polygon(corners).heavy }
 
 test "overlapping shapes have one boundary" {
   squares = [shape([(0, 0), (4, 0), (4, 4), (0, 4)]), shape([(2, 2), (2, 6), (6, 6), (6, 2)])]
@@ -16,7 +16,7 @@ test "a small bay is followed, unless it's closed off" {
     == [shape([(0, 0), (9, 0), (9, 9), (6, 9), (6, 8), (3, 8), (3, 9), (0, 9)])]
 }
 
-test "holes that touch each other or the outside at a point are parted" {
+test "enclosed spaces that touch each other or the outside at a point are parted" {
   cells = [(1, 0), (0, 1), (2, 1), (1, 2), (3, 2), (2, 3)]
   loops = of(cells.map(((x, y)) => {
     segment(point(x * 20 * mm, y * 20 * mm), point((x + 1) * 20 * mm, (y + 1) * 20 * mm))
@@ -28,7 +28,7 @@ test "holes that touch each other or the outside at a point are parted" {
   survey.check_simple(lines_of(loops.join([])))
 }
 
-test "a space behind a hairline crack is a hole" {
+test "a space behind a hairline crack is enclosed" {
   cup = shape([(0, 0), (90, 0), (90, 90), (60, 90), (60, 30), (30, 30), (30, 90), (0, 90)])
   lid = segment(point(10 * mm, 70 * mm), point(60 * mm - each(0, 1, 2), 80 * mm)).bounds().edges()
   expect of([cup, lid]).size == 2

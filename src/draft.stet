@@ -36,7 +36,7 @@ pub fn Draft.end_run(edit self) {
 
 // Whether the piece has just what was drawn, unchanged, apart from any cutting line.
 pub spec fn is_as_drawn(ended: Piece, drawn: Draft) -> Bool {
-  if ended.stitching.is_empty() { return is_plain(ended, drawn) }
+  if not ended.has_allowance() { return is_plain(ended, drawn) }
   ended.stitching + ended.markings == drawn.lines
     and ended.grain == drawn.grain
     and ended.name == drawn.name
@@ -44,7 +44,7 @@ pub spec fn is_as_drawn(ended: Piece, drawn: Draft) -> Bool {
 
 // Whether the piece is just what was drawn, with nothing added or restyled.
 pub spec fn is_plain(ended: Piece, drawn: Draft) -> Bool {
-  ended == Piece { name: drawn.name, outline: drawn.lines, grain: drawn.grain }
+  ended == Piece { name: drawn.name, heavy: drawn.lines, grain: drawn.grain }
 }
 
 pub spec fn Draft.has_no_allowance(self) -> Bool {
@@ -55,9 +55,9 @@ pub spec fn Draft.has_no_allowance(self) -> Bool {
 pub fn Draft.finish(take self) -> Piece {
   claim if succeeds { is_as_drawn(result, old self) }
   claim if succeeds and (old self).has_no_allowance() { is_plain(result, old self) }
-  claim if succeeds and not result.stitching.is_empty() {
+  claim if succeeds and result.has_allowance() {
     any loops: List<List<Segment>> {
-      boundary.is_sound(loops) and result.outline == loops.flat_map(closed => closed)
+      boundary.is_sound(loops) and result.heavy == loops.flat_map(closed => closed)
     }
   }
 
@@ -67,7 +67,7 @@ pub fn Draft.finish(take self) -> Piece {
   has_allowance = parts.any(part => part.is_edge() and part.width > 0)
   if has_allowance and @is_inside_out() { fail AllowanceError.inside_out }
   if @has_unused_allowance(parts) { fail AllowanceError.unused_allowance }
-  if not has_allowance { return Piece { name: @name, outline: @lines, grain: @grain } }
+  if not has_allowance { return Piece { name: @name, heavy: @lines, grain: @grain } }
   if not stitching.is_closed(@lines[..run]) { fail AllowanceError.not_closed }
 
   stitched = StitchingLine(parts)
@@ -78,7 +78,7 @@ pub fn Draft.finish(take self) -> Piece {
 
   Piece {
     name: @name,
-    outline: around,
+    heavy: around,
     stitching: @lines[..run],
     markings: @lines[run..],
     grain: @grain,

@@ -1,11 +1,11 @@
 import ./geometry { closed_line, point, segment }
-import ./samples { Hole, Peg }
+import ./samples { PegSlot, Peg }
 
 test "the index finds just what trying every line does" (
   ends: List<(Peg, Peg)>,
   from: Peg,
   to: Peg,
-  distance: Hole,
+  distance: PegSlot,
 ) {
   // The copies make the index several levels deep.
   var lines = List<Segment>()

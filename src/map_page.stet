@@ -2,7 +2,7 @@
 import ./cell { Cell }
 import ./geometry { Point, Rect, Segment, mm, point, segment }
 import ./paper { Paper }
-import ./shapes { Label, Pen, Shape }
+import ./shapes { Label, Style, Shape }
 import ./tiling { Tiling }
 
 // The map is always much smaller than the piece, so that nobody cuts it out by mistake.
@@ -31,8 +31,8 @@ fn Reduction.point(self, at: Point) -> Point {
   @to.moved((at.x - @from.x) / @factor, (at.y - @from.y) / @factor)
 }
 
-fn Reduction.draw(self, pen: Pen, lines: [Segment]) -> Shape {
-  :lines(pen, lines.map(line => segment(@point(line.from), @point(line.to))))
+fn Reduction.draw(self, style: Style, lines: [Segment]) -> Shape {
+  :lines(style, lines.map(line => segment(@point(line.from), @point(line.to))))
 }
 
 pub fn draw(tiling: Tiling, title: Str, paper: Paper) -> List<Shape> {
@@ -44,7 +44,7 @@ pub fn draw(tiling: Tiling, title: Str, paper: Paper) -> List<Shape> {
     "Assembly map at 1:{reduction.factor}. Don't cut from this page.",
     tiling.summary(),
   ]
-  if not tiling.piece.stitching.is_empty() { facts += line_key }
+  if tiling.piece.has_allowance() { facts += line_key }
 
   var page = heading(Rect { ..frame, bottom: divide }, title, facts)
   for cell in tiling.in_reading_order() { page += draw_sheet(tiling, cell, reduction) }
@@ -52,7 +52,7 @@ pub fn draw(tiling: Tiling, title: Str, paper: Paper) -> List<Shape> {
     reduction.draw(:grain, tiling.piece.arrow()),
     reduction.draw(:marking, tiling.piece.markings),
     reduction.draw(:stitching, tiling.piece.stitching),
-    reduction.draw(:outline, tiling.piece.outline),
+    reduction.draw(:heavy, tiling.piece.heavy),
   ]
 }
 

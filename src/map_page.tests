@@ -7,7 +7,7 @@ test "the map names the printed sheets, says which are blank, and leaves out the
     segment(point(0, 0), point(mm, 0)),
     segment(point(300 * mm, 400 * mm), point(301 * mm, 400 * mm)),
   ]
-  corners = Tiling.new(Piece { name: "Dots", outline: dots }, a4_window, Placement {})
+  corners = Tiling.new(Piece { name: "Dots", heavy: dots }, a4_window, Placement {})
   labels = texts(draw(corners, "1. Dots", :a4))
   expect labels[..3] == [
     "1. Dots",
@@ -37,7 +37,7 @@ test "the map stays within the margins" (scribble: Scribble, placement: Placemen
 
 test "the map says which line to cut, if there's a stitching line" {
   plain = rectangle(100, 100)
-  piece = each(plain, Piece { ..plain, stitching: rectangle(90, 90).outline })
+  piece = each(plain, Piece { ..plain, stitching: rectangle(90, 90).heavy })
   labels = texts(draw(Tiling.new(piece, a4_window, Placement {}), "", :a4))
   expect labels.any(text => text.starts_with("Cut on the heavy solid line.")) == (piece != plain)
 }

@@ -7,7 +7,7 @@ import ./grid { Axis, Grid }
 pub data Mark { at: Point, side: Side }
 
 // The middle of the overlap between a window and the one before it.
-fn seam(axis: Axis, index: Int) -> Int { axis.low(index) + axis.overlap / 2 }
+fn join_middle(axis: Axis, index: Int) -> Int { axis.low(index) + axis.overlap / 2 }
 
 // Where the two marks go along a side. They stay out of the corners, which four sheets share.
 fn stations(axis: Axis, index: Int) -> (Int, Int) {
@@ -24,17 +24,17 @@ spec fn belongs(grid: Grid, sheets: Set<Cell>, cell: Cell, side: Side, at: Point
   }
 
   has_neighbor and match side {
-    :left => is_near_seam(grid.columns, x) and is_station(grid.rows, y)
-    :right => is_far_seam(grid.columns, x) and is_station(grid.rows, y)
-    :below => is_near_seam(grid.rows, y) and is_station(grid.columns, x)
-    :above => is_far_seam(grid.rows, y) and is_station(grid.columns, x)
+    :left => is_near_join(grid.columns, x) and is_station(grid.rows, y)
+    :right => is_far_join(grid.columns, x) and is_station(grid.rows, y)
+    :below => is_near_join(grid.rows, y) and is_station(grid.columns, x)
+    :above => is_far_join(grid.rows, y) and is_station(grid.columns, x)
   }
 }
 
-spec fn is_near_seam(axis: Axis, at: Int) -> Bool { at == axis.overlap / 2 }
+spec fn is_near_join(axis: Axis, at: Int) -> Bool { at == axis.overlap / 2 }
 
-spec fn is_far_seam(axis: Axis, at: Int) -> Bool {
-  is_near_seam(axis, at - axis.length + axis.overlap)
+spec fn is_far_join(axis: Axis, at: Int) -> Bool {
+  is_near_join(axis, at - axis.length + axis.overlap)
 }
 
 spec fn is_station(axis: Axis, at: Int) -> Bool {
@@ -55,12 +55,12 @@ fn on_side(grid: Grid, sheets: Set<Cell>, cell: Cell, side: Side) -> List<Mark> 
   if not sheets.has(neighbor) { return [] }
   match side {
     :left | :right => {
-      x = seam(grid.columns, max(cell.column, neighbor.column))
+      x = join_middle(grid.columns, max(cell.column, neighbor.column))
       (low, high) = stations(grid.rows, cell.row)
       [Mark { at: point(x, low), side }, Mark { at: point(x, high), side }]
     }
     :below | :above => {
-      y = seam(grid.rows, max(cell.row, neighbor.row))
+      y = join_middle(grid.rows, max(cell.row, neighbor.row))
       (low, high) = stations(grid.columns, cell.column)
       [Mark { at: point(low, y), side }, Mark { at: point(high, y), side }]
     }

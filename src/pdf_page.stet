@@ -1,6 +1,6 @@
 // Writes shapes as the drawing operators of one PDF page.
 import ./geometry { Point, Segment, point }
-import ./shapes { Gray, Label, Pen, Shape }
+import ./shapes { Gray, Label, Style, Shape }
 
 // Sets the unit to a millimeter, which is 72 / 25.4 points, and rounds the ends and corners of
 // lines.
@@ -11,8 +11,8 @@ pub fn operators(page: [Shape]) -> Text { preamble + page.map(shape => draw(shap
 fn draw(shape: Shape) -> Text {
   match shape {
     :lines(_, []) => ""
-    :lines(pen, lines) => "{select(pen)}{path(lines)}S\n"
-    :circle(pen, center, radius) => "{select(pen)}{circle(center, radius)}S\n"
+    :lines(style, lines) => "{select(style)}{path(lines)}S\n"
+    :circle(style, center, radius) => "{select(style)}{circle(center, radius)}S\n"
     :shade(gray, area) => {
       size = point(area.width(), area.height())
       "{level(gray)} g {pair(point(area.left, area.bottom))} {pair(size)} re f\n"
@@ -32,8 +32,8 @@ fn level(gray: Gray) -> Text { Level.units(gray).text().without_trailing_zeros()
 
 fn pair(at: Point) -> Text { "{length(at.x)} {length(at.y)}" }
 
-fn select(pen: Pen) -> Text {
-  "{length(pen.width)} w {level(pen.gray)} G [{pen.dashes}] 0 d\n"
+fn select(style: Style) -> Text {
+  "{length(style.width)} w {level(style.gray)} G [{style.dashes}] 0 d\n"
 }
 
 fn path(lines: [Segment]) -> Text {

@@ -2,9 +2,9 @@ import ./geometry { mm, segment }
 
 test "lines that meet are one path, in millimeters" {
   (a, b, c) = (point(0, 0), point(10 * mm, 1), point(1500, 200 * mm))
-  expect draw(:lines(:outline, [segment(a, b), segment(b, c), segment(a, c)]))
+  expect draw(:lines(:heavy, [segment(a, b), segment(b, c), segment(a, c)]))
     == "0.6 w 0 G [] 0 d\n0 0 m\n10 0.001 l\n1.5 200 l\n0 0 m\n1.5 200 l\nS\n"
-  expect draw(:lines(:outline, [])) == ""
+  expect draw(:lines(:heavy, [])) == ""
 }
 
 test "a label is aligned along its own direction" {

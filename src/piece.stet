@@ -2,22 +2,25 @@
 import ./geometry { Segment, divide_rounded, mm, point, segment }
 import ./turn { Turn }
 
-// With an allowance, the outline is the cutting lines, the outer one first, and what was drawn is
-// the stitching line and the markings. Without one, all that was drawn is the outline.
+// Its lines are sorted by how they print. With an allowance, the heavy ones are the cutting lines,
+// the outer one first, and what was drawn is the stitching line and the markings. Without one, all
+// that was drawn is heavy.
 pub data Piece {
   name: Text,
-  outline: List<Segment>,
+  heavy: List<Segment>,
   stitching: List<Segment> = [],
   markings: List<Segment> = [],
   grain: Segment? = none,
 }
+
+pub fn Piece.has_allowance(self) -> Bool { not @stitching.is_empty() }
 
 // How far an arrowhead reaches back from its tip. It reaches a third as far to each side.
 const arrowhead_length = 12 * mm
 
 pub fn Piece.turned(self, turn: Turn) -> Piece {
   // All the lines and the grain arrow get the same turn.
-  claim is_turned(result.outline, @outline, turn)
+  claim is_turned(result.heavy, @heavy, turn)
   claim is_turned(result.stitching, @stitching, turn)
   claim is_turned(result.markings, @markings, turn)
   claim (result.grain is none) == (@grain is none)
@@ -27,7 +30,7 @@ pub fn Piece.turned(self, turn: Turn) -> Piece {
 
   Piece {
     name: @name,
-    outline: @outline.map(line => turn.segment(line)),
+    heavy: @heavy.map(line => turn.segment(line)),
     stitching: @stitching.map(line => turn.segment(line)),
     markings: @markings.map(line => turn.segment(line)),
     grain: @grain.map(line => turn.segment(line)),
@@ -40,13 +43,13 @@ spec fn is_turned(turned: [Segment], lines: [Segment], turn: Turn) -> Bool {
   }
 }
 
-// Returns the outline's width and height, to the nearest millimeter, with halves rounded up.
+// Returns the heavy lines' width and height, to the nearest millimeter, with halves rounded up.
 pub fn Piece.cut_size(self) -> (Int, Int) {
-  spec around = geometry.bounds(@outline)
+  spec around = geometry.bounds(@heavy)
   claim -mm < 2 * (result.0 * mm - around.width()) <= mm
   claim -mm < 2 * (result.1 * mm - around.height()) <= mm
 
-  area = geometry.bounds(@outline)
+  area = geometry.bounds(@heavy)
   (divide_rounded(area.width(), mm), divide_rounded(area.height(), mm))
 }
 
@@ -73,14 +76,14 @@ fn barb(shaft: Segment, side: Int) -> Segment {
 
 // Returns every line that has to be printed.
 pub fn Piece.ink(self) -> List<Segment> {
-  claim every line in @outline { result.has(line) }
+  claim every line in @heavy { result.has(line) }
   claim every line in @stitching { result.has(line) }
   claim every line in @markings { result.has(line) }
   claim if @grain is some(shaft) { result.has(shaft) }
   claim every line: Segment {
     result.has(line)
-      == (@outline.has(line) or @stitching.has(line) or @markings.has(line) or @arrow().has(line))
+      == (@heavy.has(line) or @stitching.has(line) or @markings.has(line) or @arrow().has(line))
   }
 
-  @outline + @stitching + @markings + @arrow()
+  @heavy + @stitching + @markings + @arrow()
 }

@@ -24,12 +24,12 @@ fn read_all(text: Str) -> List<Piece> {
 test "close goes back to the last move" {
   (a, b, c) = (point(1000, 1000), point(2000, 1000), point(1000, 3000))
   pieces = read_all("piece Gore; move 9 9; move 1 1; line 2 1; line 1 3; close; end")
-  expect pieces.map(piece => piece.outline) == [[segment(a, b), segment(b, c), segment(c, a)]]
+  expect pieces.map(piece => piece.heavy) == [[segment(a, b), segment(b, c), segment(c, a)]]
 }
 
 test "the unit carries over to the next piece, and the pen doesn't" {
   first = "units cm; piece A; move 0 0; line 1 0; end"
-  expect read_all("{first}; piece B; move 0 0; line 2 0; end")[1].outline[0].to == point(20_000, 0)
+  expect read_all("{first}; piece B; move 0 0; line 2 0; end")[1].heavy[0].to == point(20_000, 0)
   expect read_all("{first}; piece B; line 2 0; end") fails DrawingError.missing_move
 }
 
@@ -74,13 +74,13 @@ test "a piece has just the lines that were drawn, at their true size in any unit
   }
 
   lines = runs.flat_map(run => List.filled_by(run.size - 1, i => segment(run[i], run[i + 1])))
-  outline = lines.filter(line => line.from != line.to)
+  heavy = lines.filter(line => line.from != line.to)
   grain = segment(unit.point(1, 2), unit.point(3, 5))
-  expect read_all("{text}; grain 1 2 3 5; end") == [Piece { name: "A", outline, grain }]
+  expect read_all("{text}; grain 1 2 3 5; end") == [Piece { name: "A", heavy, grain }]
 }
 
 test "a line of one micrometer is kept" {
-  expect read_all("piece A; move 0 0; line 0.001 0; end")[0].outline
+  expect read_all("piece A; move 0 0; line 0.001 0; end")[0].heavy
     == [segment(point(0, 0), point(1, 0))]
 }
 
@@ -92,7 +92,7 @@ test "commands that are out of order are refused" {
   expect read_all("piece A; move 1 1; line 1 1; end") fails DrawingError.empty_piece
 }
 
-fn last_point(drawing: Str) -> Point? { read_all("piece A; {drawing}; end")[0].outline.last()?.to }
+fn last_point(drawing: Str) -> Point? { read_all("piece A; {drawing}; end")[0].heavy.last()?.to }
 
 test "a curve ends on its last point, and a positive arc runs counterclockwise" {
   expect last_point("move 0 0; curve 0 50 80 90 100.001 7") == point(100_001, 7000)
@@ -102,8 +102,8 @@ test "a curve ends on its last point, and a positive arc runs counterclockwise" 
 }
 
 test "a curve leaves toward its first control point, and arrives from its second" {
-  outline = read_all("piece A; move 0 0; curve 0 500 400 900 900 900; end")[0].outline
-  (first, last) = (outline[0].to, outline[outline.size - 1].from)
+  lines = read_all("piece A; move 0 0; curve 0 500 400 900 900 900; end")[0].heavy
+  (first, last) = (lines[0].to, lines[lines.size - 1].from)
   expect 0 <= 20 * first.x < first.y
   expect 0 <= 20 * (900_000 - last.y) < 900_000 - last.x
 }
@@ -112,10 +112,10 @@ test "an arc can't swing out of range" {
   expect last_point("move 0 0; arc 60000 0 180") fails DrawingError.out_of_range
 }
 
-test "a piece has at most one grain arrow, which isn't part of its outline" {
+test "a piece has at most one grain arrow, which isn't one of its lines" {
   piece = read_all("piece A; move 0 0; grain 1 2 1 3; line 5 0; end")[0]
   expect piece.grain == segment(point(1000, 2000), point(1000, 3000))
-  expect piece.outline == [segment(point(0, 0), point(5000, 0))]
+  expect piece.heavy == [segment(point(0, 0), point(5000, 0))]
   expect read_all("piece A; grain 0 0 0 9; grain 0 0 9 0") fails DrawingError.second_grain
   expect read_all("piece A; grain 4 4 4 {each("4", "4.999")}") fails DrawingError.short_grain
   expect read_all("piece A; grain 0 0 0 9; end") fails DrawingError.empty_piece
@@ -149,7 +149,7 @@ test "the first run is the stitching line, and later ones are markings that get 
   dart = "move 40 -90; line 50 20; line 60 -90; close"
   drawing = "move 7 7; line 7 7; {three_sides}; close; {dart}; grain 9 9 9 30"
   (plain, piece) = (read_one(drawing), read_one("allowance 10; {drawing}"))
-  expect piece.stitching == plain.outline[..4] and piece.markings == plain.outline[4..]
+  expect piece.stitching == plain.heavy[..4] and piece.markings == plain.heavy[4..]
   expect piece.grain == plain.grain and piece.cut_size() == (120, 70)
 }
 
@@ -157,7 +157,7 @@ test "an allowance lasts until the next, in the unit that it was given in, and n
   hemmed = "allowance 99; units cm; allowance 1; units mm; {three_sides}; allowance 40; close"
   pieces = read_all("piece A; {hemmed}; end; piece B; {three_sides}; end")
   expect pieces.map(piece => piece.cut_size()) == [(150, 70), (100, 50)]
-  expect pieces[1].stitching.is_empty()
+  expect not pieces[1].has_allowance()
 }
 
 test "an allowance of 0 changes nothing, even on a line that's open or crosses itself" {
@@ -184,7 +184,7 @@ test "an allowance needs a piece, and an edge of the stitching line after it" {
 test "a sliver gives the same cutting line whether or not it's drawn, and is printed if it is" {
   open = "allowance 10; {three_sides}; line {each("0 1", "0.6 -0.8", "-0.3 -0.4")}"
   closed = read_one("{open}; {each("close", "line 0 0")}; move 5 5; arc 6 6 90")
-  expect closed.outline == read_one(open).outline and closed.cut_size().1 == 70
+  expect closed.heavy == read_one(open).heavy and closed.cut_size().1 == 70
   expect closed.stitching.size == 5
 }
 
@@ -193,7 +193,7 @@ test "a curve's last line is an edge, however short" {
 
   // With all 16 edges, each corner is 103 mm out. Without the last, one would be 109 mm out.
   expect button.stitching.size == 16
-  expect button.outline.all(line => line.to.is_near(point(0, 0), 103 * mm))
+  expect button.heavy.all(line => line.to.is_near(point(0, 0), 103 * mm))
 }
 
 test "with an allowance, the stitching line has to be closed and simple" {
@@ -222,7 +222,7 @@ test "a cape's neck has a cutting line, though its front opening is filled" {
     read_one("allowance 15; move 80 10; line 700 10; arc 0 0 358.363; line 80 -10; arc 0 0 -345.75")
 
   // The neck's radius is 80.62 mm.
-  expect cape.outline.any(line => line.is_near(point(-65_623, 0), 100))
+  expect cape.heavy.any(line => line.is_near(point(-65_623, 0), 100))
   expect cape.cut_size() == (1430, 1430)
 }
 
@@ -285,7 +285,7 @@ test "typing the ends of any arcs prints them, and leaves ordinary corners" (see
   piece = read_one(drafting.commands(start, sides) + ["", "; close"][rng.below(2)])
   untyped = read_one(drafting.commands(start, sides.map(side => Side { ..side, slip: none })))
 
-  (around, ordinary) = (lines_of(piece.outline), lines_of(untyped.outline))
+  (around, ordinary) = (lines_of(piece.heavy), lines_of(untyped.heavy))
   survey.check_simple(around)
   expect around.all(line => holds(ordinary, line.to, 2.5))
   expect ordinary.all(line => holds(around, line.to, 2.5))
@@ -309,8 +309,8 @@ test "a sliver at a square inward corner doesn't slit the allowance" {
     "move 50 100; line 50 0; line 0 0; line 0 200; line 150 200; line 150 100; allowance 40;"
       + "line 50.1 100; close"
   )
-  expect piece.outline
-    == samples.polygon([(0, 0), (50, 0), (50, 60), (150, 60), (150, 200), (0, 200)]).outline
+  expect piece.heavy
+    == samples.polygon([(0, 0), (50, 0), (50, 60), (150, 60), (150, 200), (0, 200)]).heavy
 }
 
 test "no sliver at a square inward corner lets the cutting line into the wider allowance" (
@@ -344,7 +344,7 @@ test "no sliver at a square inward corner lets the cutting line into the wider a
     drafting.commands(back.to, away + around + [back])
   }
 
-  cut = lines_of(read_one(drawing).outline)
+  cut = lines_of(read_one(drawing).heavy)
   survey.check_simple(cut)
   expect holds(cut, back.to, 0.0)
   expect cut.all(line => line.distance_to(back.to) > F64(wider) - 1.1)
@@ -353,10 +353,10 @@ test "no sliver at a square inward corner lets the cutting line into the wider a
 
 test "a slit beside a short edge is filled to that edge's end, and a wide notch is left" {
   rest = "line 0 70; line 0 200; line 150 200; line 150 100; allowance 40; line 50.5 100"
-  expect read_one("move 50 100; line 50 70; {rest}").outline
+  expect read_one("move 50 100; line 50 70; {rest}").heavy
     .all(line => { not line.is_near(point(50_000, 100_000), 29_900) })
 
-  expect read_one("move 50 100; line 40 70; {rest}").outline
+  expect read_one("move 50 100; line 40 70; {rest}").heavy
     .any(line => { line.is_near(point(50_000, 100_000), 0) })
 }
 
@@ -458,7 +458,7 @@ test "sides that meet only at their corner are sound, from any start and in eith
   }
 
   piece = read_one("move {typed(in_order[0].from)}; {sides.join("; ")}")
-  around = lines_of(piece.outline)
+  around = lines_of(piece.heavy)
   survey.check_simple(around)
   expect lines_of(piece.stitching).all(line => holds(around, line.to, 0.05))
 
@@ -485,20 +485,20 @@ test "a sliver doesn't deepen a notch into a slit, beside an arc that bends away
     "move 0 0; arc -100 -10 -90; line -200 -110; line -200 100; line 100 100; line 100 0;"
       + "allowance 60; line {each(0.0, 0.3, 0.9)} 0"
   )
-  expect piece.outline.all(line => not line.is_near(point(0, 0), 15_000))
+  expect piece.heavy.all(line => not line.is_near(point(0, 0), 15_000))
 }
 
 test "a width that only a sliver gets is no allowance, but makes a short last line a sliver too" {
   fan = "move 0 0; line 100 0; arc 0 0 45; allowance 5; line 70.7 70.7; allowance 0; arc 0 0 45"
-  expect read_one("{fan}; close").stitching.is_empty()
+  expect not read_one("{fan}; close").has_allowance()
   expect read_one("{fan}; allowance 0; line 0 100.5") fails AllowanceError.unused_allowance
 }
 
 test "slivers in a row make one corner, even if they come first or end where they began" {
-  ordinary = read_one("allowance 15; {quarter}; close").outline
-  expect read_one("allowance 15; {quarter}; line 0 501; arc 0 0 0; line 0 500; close").outline
+  ordinary = read_one("allowance 15; {quarter}; close").heavy
+  expect read_one("allowance 15; {quarter}; line 0 501; arc 0 0 0; line 0 500; close").heavy
     == ordinary
 
   leading = "move 0.5 0.5; arc 0 0 0; line 0 0; line 500 0; arc 0 0 90; line 0 0"
-  expect read_one("allowance 15; {leading}").outline == ordinary
+  expect read_one("allowance 15; {leading}").heavy == ordinary
 }

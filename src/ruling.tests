@@ -50,7 +50,7 @@ pub fn check_cutting_line(around: [Line], ruled: [Band]) {
   survey.check_simple(around)
   expect places_on(around).all(at => shapes.any(shape => holds(shape, at, 0.05)))
   expect shapes.all(shape => places_on(shape).all(at => holds(around, at, 0.05)))
-  expect survey.loops_of(around)[1..].all(hole => survey.area(hole) > 99.999)
+  expect survey.loops_of(around)[1..].all(space => survey.area(space) > 99.999)
 
   cloth = shapes + [ruled.map(band => band.edge)]
   for at in survey.places_among(around) {

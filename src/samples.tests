@@ -8,8 +8,8 @@ pub const a4_window = Window { width: 190 * mm, height: 277 * mm, overlap: 10 * 
 
 pub fn polygon(corners: [(Int, Int)]) -> Piece {
   points = corners.map(((x, y)) => point(x * mm, y * mm))
-  outline = List.filled_by(points.size, i => segment(points[i], points[(i + 1) % points.size]))
-  Piece { name: "Sample", outline }
+  heavy = List.filled_by(points.size, i => segment(points[i], points[(i + 1) % points.size]))
+  Piece { name: "Sample", heavy }
 }
 
 // Joins each point to the next, and leaves the line open.
@@ -33,12 +33,12 @@ pub fn Spot.point(self) -> Point { point(Int(@x) * 7 * mm, Int(@y) * 7 * mm) }
 pub type Scribble = List<(Spot, Spot)> where 1 <= it.size <= 6
 
 pub fn scribbled(scribble: Scribble) -> Piece {
-  Piece { name: "Sample", outline: scribble.map(((a, b)) => segment(a.point(), b.point())) }
+  Piece { name: "Sample", heavy: scribble.map(((a, b)) => segment(a.point(), b.point())) }
 }
 
 // A generated place on a grid so small that lines often overlap, or meet at one point.
-pub data Peg { x: Hole, y: Hole }
-pub type Hole = Int where 0 <= it <= 6
+pub data Peg { x: PegSlot, y: PegSlot }
+pub type PegSlot = Int where 0 <= it <= 6
 
 pub fn Peg.point(self, pitch: Int) -> Point { point(@x * pitch, @y * pitch) }
 

@@ -4,20 +4,21 @@ import ./geometry { Point, Rect, Segment }
 // A percentage, where 0 is black and 100 is white.
 pub type Gray = Int where 0 <= it <= 100
 
-// `dashes` is the length of a dash and then of a gap, in millimeters. A solid line has none.
-pub table Pen | width: Int | gray: Gray | dashes: Str {
-  outline     | 600        | 0          | ""
-  stitching   | 400        | 0          | "5 1.5"
-  marking     | 400        | 0          | ""
-  grain       | 300        | 0          | ""
-  mark        | 200        | 0          | ""
-  frame       | 200        | 50         | ""
-  guide       | 200        | 60         | "2 2"
+// How a line looks. `dashes` is the length of a dash and then of a gap, in millimeters. A solid
+// line has none.
+pub table Style | width: Int | gray: Gray | dashes: Str {
+  heavy         | 600        | 0          | ""
+  stitching     | 400        | 0          | "5 1.5"
+  marking       | 400        | 0          | ""
+  grain         | 300        | 0          | ""
+  mark          | 200        | 0          | ""
+  frame         | 200        | 50         | ""
+  guide         | 200        | 60         | "2 2"
 }
 
 pub type Shape =
-  | lines(Pen, List<Segment>)
-  | circle(Pen, center: Point, radius: Int)
+  | lines(Style, List<Segment>)
+  | circle(Style, center: Point, radius: Int)
   | shade(Gray, Rect)
   | label(Label)
 

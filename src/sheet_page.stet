@@ -5,7 +5,7 @@ import ./geometry { Point, Rect, Segment, mm, point, segment }
 import ./grid { Grid }
 import ./marks { Mark }
 import ./paper { Paper }
-import ./shapes { Label, Pen, Shape }
+import ./shapes { Label, Style, Shape }
 import ./tiling { Tiling }
 
 const label_size = 3 * mm
@@ -60,11 +60,11 @@ spec fn View.traces_all(self, strokes: [Segment], lines: [Segment]) -> Bool {
   }
 }
 
-// Whether the page uses this pen to trace the lines, and for no others.
-spec fn View.is_traced(self, page: [Shape], pen: Pen, lines: [Segment]) -> Bool {
-  is_used = any shape in page { shape is :lines(used, _) and used == pen }
+// Whether the page uses this style to trace the lines, and for no others.
+spec fn View.is_traced(self, page: [Shape], style: Style, lines: [Segment]) -> Bool {
+  is_used = any shape in page { shape is :lines(used, _) and used == style }
   is_used and every shape in page {
-    if shape is :lines(used, strokes) and used == pen { @traces_all(strokes, lines) }
+    if shape is :lines(used, strokes) and used == style { @traces_all(strokes, lines) }
   }
 }
 
@@ -83,10 +83,10 @@ fn View.place(self, at: Point) -> Point {
 }
 
 // Draws as much of the pattern's lines as this sheet shows.
-fn View.draw(self, pen: Pen, lines: [Segment]) -> Shape {
-  claim result is :lines(used, strokes) and used == pen and @traces_all(strokes, lines)
+fn View.draw(self, style: Style, lines: [Segment]) -> Shape {
+  claim result is :lines(used, strokes) and used == style and @traces_all(strokes, lines)
 
-  :lines(pen, lines.filter_map(line => @stroke(line)))
+  :lines(style, lines.filter_map(line => @stroke(line)))
 }
 
 fn View.stroke(self, line: Segment) -> Segment? {
@@ -100,7 +100,7 @@ fn View.stroke(self, line: Segment) -> Segment? {
 pub fn draw(tiling: Tiling, cell: Cell, title: Str, paper: Paper) -> List<Shape> {
   // The page has its sheet's lines and marks, all moved alike, and neither scaled nor mirrored.
   spec sheet = View.new(tiling.grid, cell, paper)
-  claim sheet.is_traced(result, :outline, tiling.piece.outline)
+  claim sheet.is_traced(result, :heavy, tiling.piece.heavy)
   claim sheet.is_traced(result, :stitching, tiling.piece.stitching)
   claim sheet.is_traced(result, :marking, tiling.piece.markings)
   claim sheet.is_traced(result, :grain, tiling.piece.arrow())
@@ -114,7 +114,7 @@ pub fn draw(tiling: Tiling, cell: Cell, title: Str, paper: Paper) -> List<Shape>
       view.draw(:grain, tiling.piece.arrow()),
       view.draw(:marking, tiling.piece.markings),
       view.draw(:stitching, tiling.piece.stitching),
-      view.draw(:outline, tiling.piece.outline),
+      view.draw(:heavy, tiling.piece.heavy),
     ]
 }
 
@@ -196,7 +196,7 @@ fn draw_marks(view: View, joins: [Mark], overlap: Int) -> List<Shape> {
   drawn
 }
 
-// A circle and a cross, whose long arms run across the seam.
+// A circle and a cross, whose long arms run across the join.
 fn draw_mark(view: View, mark: Mark, overlap: Int) -> List<Shape> {
   radius = min(mark_radius, overlap / 2)
   (long, short) = (overlap / 2 + mark_overhang, mark_radius + 2 * mm)

@@ -9,10 +9,10 @@ test "a sheet names itself and its printed neighbors, but not a skipped one" {
   expect page.count(shape => shape is :circle(_, _, _)) == 4
 }
 
-test "the outline is cut at the frame" {
+test "a heavy line is cut at the frame" {
   halves = Tiling.new(rectangle(300, 100), a4_window, Placement {})
   (low, high) = (point(45 * mm, 98_500), point(45 * mm, 198_500))
-  expect draw(halves, Cell { column: 0, row: 0 }, "", :a4).last() == :lines(:outline, [
+  expect draw(halves, Cell { column: 0, row: 0 }, "", :a4).last() == :lines(:heavy, [
     segment(low, point(200 * mm, low.y)),
     segment(point(200 * mm, high.y), high),
     segment(high, low),

@@ -30,7 +30,7 @@ test "a line that crosses, touches or retraces itself is found" {
   hourglass = polygon([(0, 0), (80, 0), (40, 40), (80, 80), (0, 80), (40, 40)])
   spur = polygon([(0, 0), (80, 0), (60, 0), (0, 80)])
   flat = polygon([(0, 0), (80, 0)])
-  expect meets_itself(either_way(each(bow, pinched, hourglass, spur, flat).outline))
+  expect meets_itself(either_way(each(bow, pinched, hourglass, spur, flat).heavy))
 }
 
 const slips: List<F64> = [-0.7, -0.001, 0.0, 0.001, 0.3, 0.7]

@@ -29,7 +29,7 @@ pub fn places_among(lines: [Line]) -> List<Place> {
   )
 }
 
-// Whether a place is inside a closed line and none of its holes, or within `tolerance` of one.
+// Whether a place is inside the outer line and no enclosed one, or within `tolerance` of a line.
 pub fn holds(around: [Line], at: Place, tolerance: F64) -> Bool {
   passed = around.count(line => {
     (line.from.y > at.y) != (line.to.y > at.y)

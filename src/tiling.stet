@@ -18,7 +18,7 @@ pub type Tiling {
   pub readonly sheets: Island,  // These are printed.
 }
   // Only blank sheets are skipped, and nothing falls outside the grid.
-  claim every line in @piece.outline { prints_all_of(line, @grid, @sheets) }
+  claim every line in @piece.heavy { prints_all_of(line, @grid, @sheets) }
   claim every line in @piece.stitching { prints_all_of(line, @grid, @sheets) }
   claim every line in @piece.markings { prints_all_of(line, @grid, @sheets) }
   claim if @piece.grain is some(shaft) { prints_all_of(shaft, @grid, @sheets) }

@@ -39,15 +39,15 @@ test "every printed sheet is in the grid" (scribble: Scribble, placement: Placem
   expect tiling.sheets.cells.all(cell => tiling.grid.has(cell))
 }
 
-test "sheets are chosen as if every kind of line were part of the outline" (
+test "sheets are chosen as if every kind of line were heavy" (
   cutting: Scribble,
   sewn: Scribble,
   marked: Scribble,
   placement: Placement,
 ) {
-  (stitching, markings) = (scribbled(sewn).outline, scribbled(marked).outline)
+  (stitching, markings) = (scribbled(sewn).heavy, scribbled(marked).heavy)
   piece = Piece { ..scribbled(cutting), stitching, markings }
-  by_hand = Piece { name: "Sample", outline: piece.outline + stitching + markings }
+  by_hand = Piece { name: "Sample", heavy: piece.heavy + stitching + markings }
   expect Tiling.new(piece, a4_window, placement).in_reading_order()
     == Tiling.new(by_hand, a4_window, placement).in_reading_order()
 }
