@@ -3,22 +3,10 @@ import ./crossings
 import ./drafting
 import ./geometry { mm, point, segment }
 import ./ruling { Band }
-import ./samples { polygon, run_through }
+import ./samples { either_way, polygon, run_through, with_widths }
 import ./stitching { Part }
 import ./survey { holds, lines_of, places_on }
 import ./turn { Turn }
-
-fn with_widths(lines: [Segment], widths: [Int]) -> List<Part> {
-  List.filled_by(lines.size, i => Part {
-    line: lines[i],
-    kind: :straight,
-    width: widths[i % widths.size] * mm,
-  })
-}
-
-fn either_way(edges: [Part]) -> List<Part> {
-  each(copy edges, edges.reversed().map(edge => Part { ..edge, line: edge.line.reversed() }))
-}
 
 fn cutting_line(edges: [Part]) -> List<Segment> { cutting_lines(StitchingLine(edges)).join([]) }
 
@@ -28,25 +16,23 @@ fn is_refused(edges: [Part]) -> Bool {
 
 // The widths repeat, if there are fewer of them than edges.
 fn cut(corners: [(Int, Int)], widths: [Int]) -> List<Segment> {
-  cutting_line(either_way(with_widths(polygon(corners).heavy, widths)))
+  cutting_line(either_way(with_widths(polygon(corners), widths)))
 }
-
-fn shape(corners: [(Int, Int)]) -> List<Segment> { polygon(corners).heavy }
 
 test "each edge gets its own width, and a fold gets none" {
   expect cut([(0, 0), (150, 0), (150, 200), (0, 200)], [15, 10, 40, 0])
-    == shape([(0, -15), (160, -15), (160, 240), (0, 240)])
+    == polygon([(0, -15), (160, -15), (160, 240), (0, 240)])
 }
 
 test "a sharp point is cut off at twice the wider allowance" {
   // At the right, the outer sides would meet 30 mm past their ends. At the top, they do at 20 mm.
   expect cut([(0, 0), (160, 0), (0, 120)], [10])
-    == shape([(-10, -10), (180, -10), (182, -4), (-10, 140)])
+    == polygon([(-10, -10), (180, -10), (182, -4), (-10, 140)])
 }
 
 test "where the width changes along a straight edge, the wider band ends square" {
   expect cut([(0, 0), (60, 0), (120, 0), (120, 80), (0, 80)], [10, 30, 10, 10, 10])
-    == shape([(-10, -10), (60, -10), (60, -30), (130, -30), (130, 90), (-10, 90)])
+    == polygon([(-10, -10), (60, -10), (60, -30), (130, -30), (130, 90), (-10, 90)])
 }
 
 test "at a gentle bend, the narrower band runs up to the wider" {
@@ -62,7 +48,7 @@ test "at a gentle bend, the narrower band runs up to the wider" {
 
 test "an inward corner leaves no loop" {
   expect cut([(0, 0), (90, 0), (90, 40), (40, 40), (40, 90), (0, 90)], [10])
-    == shape([(-10, -10), (100, -10), (100, 50), (50, 50), (50, 100), (-10, 100)])
+    == polygon([(-10, -10), (100, -10), (100, 50), (50, 50), (50, 100), (-10, 100)])
 }
 
 test "a slit is filled if it's no wider than its bands" {

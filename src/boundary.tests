@@ -2,18 +2,16 @@ import ./samples { Peg, polygon }
 import ./survey { holds, lines_of, places_on }
 import ./turn { Turn }
 
-fn shape(corners: [(Int, Int)]) -> List<Segment> { polygon(corners).heavy }
-
 test "overlapping shapes have one boundary" {
-  squares = [shape([(0, 0), (4, 0), (4, 4), (0, 4)]), shape([(2, 2), (2, 6), (6, 6), (6, 2)])]
-  expect of(squares) == [shape([(0, 0), (4, 0), (4, 2), (6, 2), (6, 6), (2, 6), (2, 4), (0, 4)])]
+  squares = [polygon([(0, 0), (4, 0), (4, 4), (0, 4)]), polygon([(2, 2), (2, 6), (6, 6), (6, 2)])]
+  expect of(squares) == [polygon([(0, 0), (4, 0), (4, 2), (6, 2), (6, 6), (2, 6), (2, 4), (0, 4)])]
 }
 
 test "a small bay is followed, unless it's closed off" {
-  cup = shape([(0, 0), (9, 0), (9, 9), (6, 9), (6, 3), (3, 3), (3, 9), (0, 9)])
+  cup = polygon([(0, 0), (9, 0), (9, 9), (6, 9), (6, 3), (3, 3), (3, 9), (0, 9)])
   expect of([cup]) == [cup]
-  expect of([cup, shape([(2, 8), (7, 8)])])
-    == [shape([(0, 0), (9, 0), (9, 9), (6, 9), (6, 8), (3, 8), (3, 9), (0, 9)])]
+  expect of([cup, polygon([(2, 8), (7, 8)])])
+    == [polygon([(0, 0), (9, 0), (9, 9), (6, 9), (6, 8), (3, 8), (3, 9), (0, 9)])]
 }
 
 test "enclosed spaces that touch each other or the outside at a point are parted" {
@@ -29,7 +27,7 @@ test "enclosed spaces that touch each other or the outside at a point are parted
 }
 
 test "a space behind a hairline crack is enclosed" {
-  cup = shape([(0, 0), (90, 0), (90, 90), (60, 90), (60, 30), (30, 30), (30, 90), (0, 90)])
+  cup = polygon([(0, 0), (90, 0), (90, 90), (60, 90), (60, 30), (30, 30), (30, 90), (0, 90)])
   lid = segment(point(10 * mm, 70 * mm), point(60 * mm - each(0, 1, 2), 80 * mm)).bounds().edges()
   expect of([cup, lid]).size == 2
 }

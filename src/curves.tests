@@ -1,8 +1,7 @@
-import ./geometry { mm, point }
+import ./geometry { mm }
+import ./samples { Spot }
 
-data Spot { x: i8, y: i8 }
-
-fn Spot.point(self) -> Point { point(Int(@x) * 10 * mm, Int(@y) * 10 * mm) }
+const pitch = 10 * mm
 
 // De Casteljau's construction, which shares no formula with `bezier`.
 fn on_curve(controls: [Vec2<F64>], t: F64) -> Vec2<F64> {
@@ -11,8 +10,8 @@ fn on_curve(controls: [Vec2<F64>], t: F64) -> Vec2<F64> {
 }
 
 test "a Bézier curve's lines stay within 0.02 mm of it" (a: Spot, b: Spot, c: Spot, d: Spot) {
-  controls = [a, b, c, d].map(spot => vector(spot.point()))
-  points = bezier(a.point(), b.point(), c.point(), d.point())
+  controls = [a, b, c, d].map(spot => vector(spot.point(pitch)))
+  points = bezier(a.point(pitch), b.point(pitch), c.point(pitch), d.point(pitch))
   var from = controls[0]
   for i, to in points {
     expect (from.mix(to, 0.5) - on_curve(controls, (F64(i) + 0.5) / F64(points.size))).length()
@@ -24,11 +23,11 @@ test "a Bézier curve's lines stay within 0.02 mm of it" (a: Spot, b: Spot, c: S
 }
 
 test "an arc's lines stay within 0.02 mm of its circle" (start: Spot, center: Spot, sweep: Sweep) {
-  var from = vector(start.point())
-  radius = (from - vector(center.point())).length()
-  for to in arc(start.point(), center.point(), sweep) {
+  var from = vector(start.point(pitch))
+  radius = (from - vector(center.point(pitch))).length()
+  for to in arc(start.point(pitch), center.point(pitch), sweep) {
     for at in [to, from.mix(to, 0.5)] {
-      expect ((at - vector(center.point())).length() - radius).abs() <= 20.0
+      expect ((at - vector(center.point(pitch))).length() - radius).abs() <= 20.0
     }
 
     from = to

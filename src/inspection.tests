@@ -31,19 +31,19 @@ fn covers(lines: [Line], others: [Line]) -> Bool {
   true
 }
 
-// A pattern's lines, sorted by how they should look.
-pub data Pattern { heavy: List<Line>, stitched: List<Line> = [], marked: List<Line> = [] }
+// A pattern's lines, sorted as a page's are.
+pub data Pattern { cutting: List<Line>, stitching: List<Line> = [], markings: List<Line> = [] }
 
 fn pattern_of(taped: [Sheet]) -> Pattern {
   Pattern {
-    heavy: taped.flat_map(sheet => sheet.on_table(sheet.page.heavy)),
-    stitched: taped.flat_map(sheet => sheet.on_table(sheet.page.stitched)),
-    marked: taped.flat_map(sheet => sheet.on_table(sheet.page.marked)),
+    cutting: taped.flat_map(sheet => sheet.on_table(sheet.page.cutting)),
+    stitching: taped.flat_map(sheet => sheet.on_table(sheet.page.stitching)),
+    markings: taped.flat_map(sheet => sheet.on_table(sheet.page.markings)),
   }
 }
 
 fn arrow_of(taped: [Sheet]) -> List<Line> {
-  taped.flat_map(sheet => sheet.on_table(sheet.page.medium))
+  taped.flat_map(sheet => sheet.on_table(sheet.page.arrow))
 }
 
 // Lays the draft on top, with one grain arrow on the other, and expects their lines to match.
@@ -68,9 +68,9 @@ pub fn check_against_draft(taped: [Sheet], draft: Pattern, grain: Line, degrees:
 
   printed = pattern_of(taped)
   for (drawn, found) in [
-    (draft.heavy, printed.heavy),
-    (draft.stitched, printed.stitched),
-    (draft.marked, printed.marked),
+    (draft.cutting, printed.cutting),
+    (draft.stitching, printed.stitching),
+    (draft.markings, printed.markings),
   ] {
     laid = drawn.map(line => Line {
       from: shaft.from + rotated(line.from - grain.from, angle),
@@ -92,9 +92,9 @@ pub fn check_marks(taped: [Sheet]) {
   for sheet in taped {
     expect sheet.page.circle_centers.size == 2 * joins(sheet.page).size
     for center in sheet.page.circle_centers {
-      arms = sheet.page.fine.filter(arm => arm.distance_to(center) < 0.001)
+      arms = sheet.page.crosses.filter(arm => arm.distance_to(center) < 0.001)
       expect arms.size == 2
-      expect arms.any(arm => sheet.page.dashed.any(guide => crosses(arm, guide)))
+      expect arms.any(arm => sheet.page.guides.any(guide => crosses(arm, guide)))
     }
   }
 }
@@ -107,7 +107,7 @@ fn crosses(arm: Line, guide: Line) -> Bool {
 
 // Returns the gray lines that reach down to the lowest of them.
 fn ruler_of(page: Page) -> List<Line> {
-  page.gray.filter(line => page.gray.all(other => lowest(line) <= lowest(other)))
+  page.frames.filter(line => page.frames.all(other => lowest(line) <= lowest(other)))
 }
 
 fn lowest(line: Line) -> F64 { min(line.from.y, line.to.y) }
@@ -116,7 +116,7 @@ fn highest(line: Line) -> F64 { max(line.from.y, line.to.y) }
 
 fn frame_of(page: Page) -> List<Line> {
   ruler = ruler_of(page)
-  page.gray.filter(line => not ruler.has(line))
+  page.frames.filter(line => not ruler.has(line))
 }
 
 // The ruler is as long as its caption says, has a tick at each centimeter, and isn't written over.
@@ -136,14 +136,10 @@ pub fn check_ruler(page: Page) {
   for i in 1..footer.size { expect footer[i - 1].to.x < footer[i].from.x }
 }
 
-fn lines_of(page: Page) -> List<Line> {
-  page.heavy + page.stitched + page.marked + page.medium + page.fine + page.gray + page.dashed
-}
-
 // Nothing is where the printer can't reach.
 pub fn check_margins(page: Page, margin: F64) {
   baselines = page.writings.map(writing => writing.baseline)
-  for line in lines_of(page) + baselines {
+  for line in page.all_lines() + baselines {
     for end in [line.from, line.to] {
       expect margin <= end.x <= page.size.x - margin and margin <= end.y <= page.size.y - margin
     }
@@ -162,7 +158,7 @@ pub fn check_number(page: Page, plain: Page, text: Str, margin: F64) {
   (bottom, top) = (from.y - 0.25 * number.size, from.y + 0.81 * number.size)
   expect from.y == to.y and (from.x - margin - 4.0).abs() < tolerance
   expect page.size.y - margin - 4.0 < bottom and top < page.size.y - margin
-  expect lines_of(plain).all(line => highest(line) < bottom)
+  expect plain.all_lines().all(line => highest(line) < bottom)
   for other in plain.writings {
     expect highest(other.baseline) + other.size < bottom or other.baseline.from.x > to.x + 1.0
   }
@@ -171,7 +167,7 @@ pub fn check_number(page: Page, plain: Page, text: Str, margin: F64) {
 // When a neighbor is trimmed to its frame, that edge lies on a dashed line, one overlap in.
 pub fn check_guides(sheet: Sheet, taped: [Sheet], overlap: F64) {
   names = joins(sheet.page)
-  guides = sheet.on_table(sheet.page.dashed)
+  guides = sheet.on_table(sheet.page.guides)
   expect guides.size == names.size
   for other in taped {
     if not names.has(name_of(other.page)) { continue }
@@ -179,7 +175,7 @@ pub fn check_guides(sheet: Sheet, taped: [Sheet], overlap: F64) {
     expect guides.count(guide => edges.any(edge => is_same(edge, guide))) == 1
   }
 
-  for guide in sheet.page.dashed {
+  for guide in sheet.page.guides {
     middle = guide.from.mix(guide.to, 0.5)
     expect frame_of(sheet.page).any(edge => (edge.distance_to(middle) - overlap).abs() < tolerance)
   }
@@ -192,20 +188,20 @@ pub fn check_map(map: Page, taped: [Sheet]) {
 
   // The frames of the map's sheets and those on the table have the same middle.
   on_table = middle_of(taped.flat_map(sheet => sheet.on_table(frame_of(sheet.page))))
-  shift = middle_of(map.gray) - on_table / scale
+  shift = middle_of(map.frames) - on_table / scale
   printed = pattern_of(taped)
   for (drawn, full_size) in [
-    (map.heavy, printed.heavy),
-    (map.stitched, printed.stitched),
-    (map.marked, printed.marked),
-    (map.medium, arrow_of(taped)),
+    (map.cutting, printed.cutting),
+    (map.stitching, printed.stitching),
+    (map.markings, printed.markings),
+    (map.arrow, arrow_of(taped)),
   ] {
     reduced =
       full_size.map(line => Line { from: line.from / scale + shift, to: line.to / scale + shift })
     expect covers(drawn, reduced) and covers(reduced, drawn)
   }
 
-  boxes = map.gray.chunks(4).list()
+  boxes = map.frames.chunks(4).list()
   expect boxes.size == taped.size
   for sheet in taped {
     place = middle_of(sheet.on_table(frame_of(sheet.page))) / scale + shift
@@ -213,7 +209,7 @@ pub fn check_map(map: Page, taped: [Sheet]) {
       else panic("a sheet isn't in its place on the map")
 
     var expected: List<Text> = [name_of(sheet.page)]
-    ink = sheet.page.heavy + sheet.page.stitched + sheet.page.marked + sheet.page.medium
+    ink = sheet.page.cutting + sheet.page.stitching + sheet.page.markings + sheet.page.arrow
     if ink.is_empty() { expected.push("blank") }
     inside = map.writings.filter(writing => encloses(box, writing.middle()))
     expect inside.map(writing => writing.text) == expected

@@ -4,7 +4,8 @@ import server/scenarios { CommandResult, becomes_true, run_command, start_comman
 import ./cutting_table
 import ./inspection { Pattern }
 import ./ruling
-import ./samples { Scribble, Spot }
+import ./samples { Measure, Scribble, Spot }
+import ./survey
 import ./viewer { Line, Place }
 
 const cuff = "units mm\npiece Cuff\nmove 0 0\nline 100 0\nline 100 50\nline 0 50\nclose\nend\n"
@@ -235,7 +236,7 @@ fn strokes(lines: [Line]) -> Text {
 }
 
 fn check_printout(outline: [Line], tail: Place, paper: Paper, margin: Int, overlap: Int) {
-  check_drawing(strokes(outline), Pattern { heavy: outline }, tail, paper, margin, overlap)
+  check_drawing(strokes(outline), Pattern { cutting: outline }, tail, paper, margin, overlap)
 }
 
 // Prints a piece, tapes it together, and looks it over.
@@ -267,7 +268,8 @@ fn check_drawing(
   }
 }
 
-fn place(spot: Spot) -> Place { vec2(F64(spot.x), F64(spot.y)) * 5.25 }
+// The tests that print put a generated spot on a table that's about 1.3 m square.
+fn on_table(spot: Spot) -> Place { survey.place(spot.point(5250)) }
 
 type Inset = Int where 0 <= it <= 30
 
@@ -280,8 +282,9 @@ test "the taped sheets show the piece as it was drafted" (
 ) with scenarios {
   // A line of no length draws nothing, so the notch makes sure that there's an outline.
   notch = Line { from: vec2(1.0, 2.0), to: vec2(9.0, 3.0) }
-  lines = scribble.filter(((a, b)) => a != b).map(((a, b)) => Line { from: place(a), to: place(b) })
-  with_tool(() => check_printout(lines + [notch], place(tail), paper, margin, overlap + 1))
+  lines =
+    scribble.filter(((a, b)) => a != b).map(((a, b)) => Line { from: on_table(a), to: on_table(b) })
+  with_tool(() => check_printout(lines + [notch], on_table(tail), paper, margin, overlap + 1))
 }
 
 test "so do those of a cloak with a hollow middle" with scenarios {
@@ -309,14 +312,14 @@ test "so do those of a panel with allowances and markings, each kind of line in 
 ) with scenarios {
   (wide, tall) = (4 * Int(size.0) + 2, 4 * Int(size.1) + 2)
   (below, right, above, left) = (Int(widths[0]) + 1, Int(widths[1]), Int(widths[2]), Int(widths[3]))
-  marked =
-    scribble.filter(((a, b)) => a != b).map(((a, b)) => Line { from: place(a), to: place(b) })
+  markings =
+    scribble.filter(((a, b)) => a != b).map(((a, b)) => Line { from: on_table(a), to: on_table(b) })
   drawing = "move 0 0\nallowance {below}\nline {wide} 0\nallowance {right}\nline {wide} {tall}\n"
-    + "allowance {above}\nline 0 {tall}\nallowance {left}\nclose\n{strokes(marked)}"
+    + "allowance {above}\nline 0 {tall}\nallowance {left}\nclose\n{strokes(markings)}"
   expected = Pattern {
-    heavy: box(-left, -below, wide + right, tall + above),
-    stitched: box(0, 0, wide, tall),
-    marked,
+    cutting: box(-left, -below, wide + right, tall + above),
+    stitching: box(0, 0, wide, tall),
+    markings,
   }
 
   with_tool(() => check_drawing(drawing, expected, vec2(1.0, 1.0), paper, 6, 10))
@@ -332,17 +335,11 @@ test "so do those of a border, which has a cutting line inside it too" with scen
   })
 
   expected = Pattern {
-    heavy: box(-15, -15, 915, 915) + box(115, 115, 785, 785),
-    stitched: ruling.outline(corners),
+    cutting: box(-15, -15, 915, 915) + box(115, 115, 785, 785),
+    stitching: ruling.outline(corners),
   }
 
   with_tool(() => check_drawing(drawing, expected, vec2(1.0, 1.0), :letter, 6, 10))
-}
-
-table Measure | word: Str {
-  inch        | "in"
-  centimeter  | "cm"
-  millimeter  | "mm"
 }
 
 type UnitsPlace = nowhere | above | inside | midway | below
@@ -372,7 +369,7 @@ type PatternFiles = List<PatternFile> where 2 <= it.size <= 4
 fn printed_outlines(input: Str) -> List<List<Line>>? {
   printed = run_command("", input)
   if printed.exit_code != 0 { return none }
-  viewer.pages(printed.stdout).map(page => page.heavy)
+  viewer.pages(printed.stdout).map(page => page.cutting)
 }
 
 test "files that print alone print joined, with each piece at the same size" (files: PatternFiles)
@@ -627,7 +624,7 @@ test "each page shows its place and the total, and is otherwise the same" (
 ) with scenarios {
   var input = "units mm\n"
   for scribble in scribbles {
-    lines = scribble.map(((a, b)) => Line { from: place(a), to: place(b) })
+    lines = scribble.map(((a, b)) => Line { from: on_table(a), to: on_table(b) })
     input += "piece Sample\nallowance 5\nmove 0 0\nline 9 0\nline 0 9\nclose\n{strokes(lines)}end\n"
   }
 

@@ -5,7 +5,7 @@ import ./draft { AllowanceError }
 import ./drafting { Side, random_slip, toward, typed }
 import ./geometry { point }
 import ./ruling
-import ./samples
+import ./samples { Measure }
 import ./survey { holds, lines_of, places_on }
 import ./tiling
 import ./viewer { Place }
@@ -33,16 +33,10 @@ test "the unit carries over to the next piece, and the pen doesn't" {
   expect read_all("{first}; piece B; line 2 0; end") fails DrawingError.missing_move
 }
 
-table Measure | word: Str | micrometers: Int {
-  millimeter  | "mm"      | 1000
-  centimeter  | "cm"      | 10_000
-  inch        | "in"      | 25_400
-}
-
 type Step = units(Measure) | move(x: i8, y: i8) | line(x: i8, y: i8) | close
 
-fn Measure.point(self, x: i8, y: i8) -> Point {
-  point(Int(x) * @micrometers, Int(y) * @micrometers)
+fn point_in(unit: Measure, x: i8, y: i8) -> Point {
+  point(Int(x) * unit.micrometers, Int(y) * unit.micrometers)
 }
 
 test "a piece has just the lines that were drawn, at their true size in any unit" (
@@ -60,11 +54,11 @@ test "a piece has just the lines that were drawn, at their true size in any unit
       }
       :move(x, y) => {
         text += "; move {x} {y}"
-        runs.push([unit.point(x, y)])
+        runs.push([point_in(unit, x, y)])
       }
       :line(x, y) => {
         text += "; line {x} {y}"
-        runs[latest].push(unit.point(x, y))
+        runs[latest].push(point_in(unit, x, y))
       }
       :close => {
         text += "; close"
@@ -75,7 +69,7 @@ test "a piece has just the lines that were drawn, at their true size in any unit
 
   lines = runs.flat_map(run => List.filled_by(run.size - 1, i => segment(run[i], run[i + 1])))
   heavy = lines.filter(line => line.from != line.to)
-  grain = segment(unit.point(1, 2), unit.point(3, 5))
+  grain = segment(point_in(unit, 1, 2), point_in(unit, 3, 5))
   expect read_all("{text}; grain 1 2 3 5; end") == [Piece { name: "A", heavy, grain }]
 }
 
@@ -310,7 +304,7 @@ test "a sliver at a square inward corner doesn't slit the allowance" {
       + "line 50.1 100; close"
   )
   expect piece.heavy
-    == samples.polygon([(0, 0), (50, 0), (50, 60), (150, 60), (150, 200), (0, 200)]).heavy
+    == samples.polygon([(0, 0), (50, 0), (50, 60), (150, 60), (150, 200), (0, 200)])
 }
 
 test "no sliver at a square inward corner lets the cutting line into the wider allowance" (

@@ -1,14 +1,6 @@
 import math { tau }
-import ./crossings { meets_itself }
-import ./samples { polygon, run_through }
-
-fn backward(edges: [Segment]) -> List<Segment> { edges.reversed().map(edge => edge.reversed()) }
-
-fn ruled(lines: [Segment]) -> StitchingLine {
-  StitchingLine(lines.map(line => Part { line, kind: :straight, width: mm }))
-}
-
-fn either_way(lines: [Segment]) -> StitchingLine { ruled(each(copy lines, backward(lines))) }
+import ./crossings
+import ./samples { backward, either_way, polygon, run_through, with_widths }
 
 fn square_ending_at(x: F64, y: F64) -> List<Segment> {
   run_through([(0.0, 0.0), (50.0, 0.0), (50.0, 50.0), (0.0, 50.0), (x, y)])
@@ -20,8 +12,12 @@ test "a line is closed if it ends within 1 mm of its start" {
 }
 
 test "a line may be drawn in either direction" {
-  square = square_ending_at(0.5, -0.5)
-  expect not ruled(square).is_clockwise() and ruled(backward(square)).is_clockwise()
+  square = with_widths(square_ending_at(0.5, -0.5), [1])
+  expect not StitchingLine(square).is_clockwise() and StitchingLine(backward(square)).is_clockwise()
+}
+
+fn meets_itself(lines: [Segment]) -> Bool {
+  crossings.meets_itself(StitchingLine(either_way(with_widths(lines, [1]))))
 }
 
 test "a line that crosses, touches or retraces itself is found" {
@@ -30,7 +26,7 @@ test "a line that crosses, touches or retraces itself is found" {
   hourglass = polygon([(0, 0), (80, 0), (40, 40), (80, 80), (0, 80), (40, 40)])
   spur = polygon([(0, 0), (80, 0), (60, 0), (0, 80)])
   flat = polygon([(0, 0), (80, 0)])
-  expect meets_itself(either_way(each(bow, pinched, hourglass, spur, flat).heavy))
+  expect meets_itself(each(bow, pinched, hourglass, spur, flat))
 }
 
 const slips: List<F64> = [-0.7, -0.001, 0.0, 0.001, 0.3, 0.7]
@@ -38,14 +34,14 @@ const slips: List<F64> = [-0.7, -0.001, 0.0, 0.001, 0.3, 0.7]
 test "a sliver is never a crossing, at a square corner or in the middle of a side" {
   (x, y) = (each(slips), each(slips))
   midway = run_through([(0.0, 0.0), (30.0, 0.0), (0.0, 40.0), (-30.0, 0.0), (x, y)])
-  expect not meets_itself(either_way(each(square_ending_at(x, y), midway)))
+  expect not meets_itself(each(square_ending_at(x, y), midway))
 }
 
 test "nor at a sharp point, where the ends cross several edges away" {
   (x, y) = (each(slips), each(slips))
   out = List.filled_by(101, i => (F64(i) * 3.0, 0.0))
   back = List.filled_by(101, i => (x + F64(100 - i) * 2.9, y + F64(100 - i) * 0.1))
-  expect not meets_itself(either_way(run_through(out + back)))
+  expect not meets_itself(run_through(out + back))
 }
 
 test "nor on a finely traced circle that goes a little too far" {
@@ -55,7 +51,7 @@ test "nor on a finely traced circle that goes a little too far" {
     (reach * angle.cos(), reach * angle.sin())
   })
 
-  expect not meets_itself(either_way(run_through(corners)))
+  expect not meets_itself(run_through(corners))
 }
 
 test "a sliver doesn't excuse a real crossing, even one that passes through it" {
@@ -70,5 +66,5 @@ test "a sliver doesn't excuse a real crossing, even one that passes through it" 
   ])
   spur = run_through([(0.0, 0.0), (90.0, 0.0), (70.0, 50.0), (50.0, 0.0), (0.5, 0.0)])
   flat = run_through([(0.0, 0.0), (90.0, 0.0), (0.0, 0.5)])
-  expect meets_itself(either_way(each(bow, eight, spur, flat)))
+  expect meets_itself(each(bow, eight, spur, flat))
 }

@@ -1,5 +1,5 @@
 import ./geometry { mm, point, segment }
-import ./samples { Scribble, a4_window, polygon, rectangle, scribbled }
+import ./samples { Scribble, a4_window, piece_of, polygon, rectangle, scribbled }
 
 fn summary_of(piece: Piece) -> Text { fewest_sheets(piece, a4_window).summary() }
 
@@ -15,12 +15,12 @@ test "a strip that's too long for the page fits across its diagonal" {
 }
 
 test "a strip that was drafted on the bias is stood upright" {
-  expect summary_of(polygon([(0, 0), (700, 700), (650, 750), (-50, 50)]))
+  expect summary_of(piece_of(polygon([(0, 0), (700, 700), (650, 750), (-50, 50)])))
     == "4 sheets, turned 45 degrees"
 }
 
 test "an offset can save sheets" {
-  corner = polygon([(0, 0), (380, 0), (380, 200), (150, 200), (150, 560), (0, 560)])
+  corner = piece_of(polygon([(0, 0), (380, 0), (380, 200), (150, 200), (150, 560), (0, 560)]))
   expect Tiling.new(corner, a4_window, Placement {}).sheet_count() == 8
   expect Tiling.new(corner, a4_window, Placement { across: :three_quarters, up: :three_quarters })
       .sheet_count()
@@ -47,7 +47,7 @@ test "sheets are chosen as if every kind of line were heavy" (
 ) {
   (stitching, markings) = (scribbled(sewn).heavy, scribbled(marked).heavy)
   piece = Piece { ..scribbled(cutting), stitching, markings }
-  by_hand = Piece { name: "Sample", heavy: piece.heavy + stitching + markings }
+  by_hand = piece_of(piece.heavy + stitching + markings)
   expect Tiling.new(piece, a4_window, placement).in_reading_order()
     == Tiling.new(by_hand, a4_window, placement).in_reading_order()
 }

@@ -19,18 +19,22 @@ pub data Writing { text: Text, baseline: Line, size: F64, is_black: Bool }
 
 pub fn Writing.middle(self) -> Place { @baseline.from.mix(@baseline.to, 0.5) }
 
-// What's on a page, sorted by how it looks.
+// What's on a page. Each line is sorted by what its look would tell a sewer that it's for.
 pub data Page {
   size: Place,
-  heavy: List<Line> = [],
-  stitched: List<Line> = [],  // These are black and dashed, and 0.4 mm wide.
-  marked: List<Line> = [],    // These are solid, and as wide.
-  medium: List<Line> = [],
-  fine: List<Line> = [],
-  gray: List<Line> = [],
-  dashed: List<Line> = [],
+  cutting: List<Line> = [],    // These are heavy.
+  stitching: List<Line> = [],  // These are black and dashed, and 0.4 mm wide.
+  markings: List<Line> = [],   // These are solid, and as wide.
+  arrow: List<Line> = [],      // These are thinner.
+  crosses: List<Line> = [],    // These are the thinnest, in the joining marks.
+  frames: List<Line> = [],     // These are gray and solid, and include the ruler.
+  guides: List<Line> = [],     // These are any other dashed lines.
   circle_centers: List<Place> = [],
   writings: List<Writing> = [],
+}
+
+pub fn Page.all_lines(self) -> List<Line> {
+  @cutting + @stitching + @markings + @arrow + @crosses + @frames + @guides
 }
 
 const mm_per_point = 25.4 / 72.0
@@ -165,17 +169,17 @@ fn Painter.apply(edit self, operator: Str, operands: [F64], string: Str) {
 // Nothing shows until it's stroked.
 fn Painter.stroke(edit self) {
   if @is_black and (@width - 0.4).abs() < 0.001 {
-    if @is_dashed { @page.stitched += @path } else { @page.marked += @path }
+    if @is_dashed { @page.stitching += @path } else { @page.markings += @path }
   } else if @is_dashed {
-    @page.dashed += @path
+    @page.guides += @path
   } else if not @is_black {
-    @page.gray += @path
+    @page.frames += @path
   } else if @width > 0.5 {
-    @page.heavy += @path
+    @page.cutting += @path
   } else if @width > 0.25 {
-    @page.medium += @path
+    @page.arrow += @path
   } else {
-    @page.fine += @path
+    @page.crosses += @path
   }
 
   if not @rim.is_empty() { @page.circle_centers.push(center_of(@rim)) }
@@ -194,10 +198,10 @@ fn center_of(rim: [Place]) -> Place {
 
 // A filled rectangle hides what was drawn before it.
 fn Painter.paint_over(edit self, low: Place, high: Place) {
-  @page.heavy.retain(line => not is_inside(line.from, low, high))
-  @page.stitched.retain(line => not is_inside(line.from, low, high))
-  @page.marked.retain(line => not is_inside(line.from, low, high))
-  @page.medium.retain(line => not is_inside(line.from, low, high))
+  @page.cutting.retain(line => not is_inside(line.from, low, high))
+  @page.stitching.retain(line => not is_inside(line.from, low, high))
+  @page.markings.retain(line => not is_inside(line.from, low, high))
+  @page.arrow.retain(line => not is_inside(line.from, low, high))
   @page.writings.retain(writing => not is_inside(writing.middle(), low, high))
 }
 

@@ -1,15 +1,7 @@
 #!/bin/sh
 # Runs pieces as large as the coordinates allow, a very detailed one, and a long stream.
 set -eu
-
-# Checks that the PDF is whole, and has a map and the reported sheets for each of $2 pieces.
-check() {
-  "$PROGRAM" "$1" > out.pdf 2> err
-  [ "$(wc -l < err)" -eq "$2" ]
-  pages=$(tr -d , < err | awk '{ total += $3 + 1 } END { print total }')
-  [ "$(grep -c '/Type /Page ' out.pdf)" -eq "$pages" ]
-  [ "$(tail -n 1 out.pdf)" = '%%EOF' ]
-}
+. "$(dirname "$0")/whole_pdf.sh"
 
 cat > widest.txt <<'END'
 units mm
@@ -27,20 +19,20 @@ arc 0 0 360
 grain 0 0 0 100
 end
 END
-check widest.txt 2
+check_whole_pdf widest.txt 2
 
 awk 'BEGIN {
   print "units mm\npiece Traced\nmove 1500 0"
   for (i = 1; i < 100000; i++) printf "line %.3f %.3f\n", 1500 * cos(i / 15916), 1500 * sin(i / 15916)
   print "close\nend"
 }' > traced.txt
-check traced.txt 1
+check_whole_pdf traced.txt 1
 
 awk 'BEGIN {
   print "units mm"
   for (i = 0; i < 1000; i++) print "piece Gore\nmove 0 0\nline 400 0\nline 200", 300 + i, "\nclose\nend"
 }' > stream.txt
-check stream.txt 1000
+check_whole_pdf stream.txt 1000
 
 # Numbers the widest pieces and the stream, and checks the pages against the reports.
 cat widest.txt stream.txt | "$PROGRAM" --number > out.pdf 2> err
@@ -52,4 +44,4 @@ awk -v pages="$pages" '
   { last = $NF }
   END { exit gaps || last != pages }
 ' err
-[ "$(tail -n 1 out.pdf)" = '%%EOF' ]
+check_ended

@@ -1,6 +1,7 @@
 #!/bin/sh
 # Gives the widest allowance to pieces as large as the coordinates allow, and to a very detailed one.
 set -eu
+. "$(dirname "$0")/whole_pdf.sh"
 
 cat > widest.txt <<'END'
 units mm
@@ -20,13 +21,7 @@ arc 0 0 360
 grain 0 0 0 100
 end
 END
-
-# The PDF is whole, and has a map and the reported sheets for each piece.
-"$PROGRAM" widest.txt > out.pdf 2> err
-[ "$(wc -l < err)" -eq 2 ]
-pages=$(tr -d , < err | awk '{ total += $3 + 1 } END { print total }')
-[ "$(grep -c '/Type /Page ' out.pdf)" -eq "$pages" ]
-[ "$(tail -n 1 out.pdf)" = '%%EOF' ]
+check_whole_pdf widest.txt 2
 
 "$PROGRAM" --plan widest.txt > plan
 grep -q 'Square: .*; cut 200000 x 200000 mm$' plan

@@ -2,6 +2,7 @@
 # Runs pieces with hundreds of separate marks, which blank sheets have to join. Each takes a few
 # seconds, and the time limit is there to catch work that grows with the cube of the marks.
 set -eu
+. "$(dirname "$0")/whole_pdf.sh"
 
 # Tiles a piece that has a small mark at each "X Y" of standard input. $1 names the case.
 check() {
@@ -11,7 +12,7 @@ check() {
     END { print "end" }
   ' > piece.txt
   timeout 30 "$PROGRAM" piece.txt > out.pdf 2> err || { echo "$1: exit code $?"; exit 1; }
-  [ "$(tail -n 1 out.pdf)" = '%%EOF' ]
+  check_ended
 }
 
 awk 'BEGIN { for (i = 0; i < 26 * 16; i++) print i % 26 * 500, int(i / 26) * 500 }' | check rows
