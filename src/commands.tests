@@ -1,3 +1,6 @@
+import server/scenarios { CommandResult, run_command }
+import ./main { cuff, with_tool }
+
 test "numbers are read to the nearest micrometer, in the given unit" {
   expect parse("move 1.5 -2", :mm) == :draw(:move(point(1500, -2000)))
   expect parse("line 1.5 0.00006", :cm) == :draw(:line(point(15_000, 1)))
@@ -61,7 +64,7 @@ test "a width is a number or a fraction, in the given unit" {
   expect parse("allowance {each("30", "60/2")}", :cm) == :draw(:allowance(300_000))
 }
 
-test "a bad width is refused, and so is one with no unit" {
+test "a width is refused if it's malformed, out of range or has no unit" {
   word = each(
     "-1",
     "-0.0001",
@@ -86,4 +89,13 @@ test "a bad width is refused, and so is one with no unit" {
   expect parse("allowance 12", :inch) fails :bad_width("12")
   expect parse(each("allowance", "allowance 1 1/8"), :mm) fails :expected("allowance W")
   expect parse("allowance 0", none) fails :no_unit
+}
+
+test "a bad width is reported at its own line" with scenarios {
+  with_tool(() => {
+    expect run_command("", input: cuff.replace("move", "allowance 301\nmove")) == CommandResult {
+      exit_code: 1,
+      stderr: "tile: line 3: `301` isn't a number or a fraction from 0 to 300 mm\n",
+    }
+  })
 }

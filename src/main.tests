@@ -8,11 +8,11 @@ import ./samples { Measure, Scribble, Spot }
 import ./survey
 import ./viewer { Line, Place }
 
-const cuff = "units mm\npiece Cuff\nmove 0 0\nline 100 0\nline 100 50\nline 0 50\nclose\nend\n"
+pub const cuff = "units mm\npiece Cuff\nmove 0 0\nline 100 0\nline 100 50\nline 0 50\nclose\nend\n"
 
 fn page_count(file: Str) -> Int { file.count("/Type /Page ") }
 
-fn with_tool(scene: fn()) {
+pub fn with_tool(scene: fn()) {
   scenarios.run(main, autostart: false, files: [("cuff.txt", cuff)], scene)
 }
 
@@ -524,65 +524,6 @@ test "a sharp point is cut off, and a slit is filled" with scenarios {
   })
 }
 
-test "a stitching line that isn't closed is a mistake" with scenarios {
-  with_tool(() => {
-    input = "units mm\npiece Patch\nallowance 10\nmove 50 0\narc 0 0 360\nend\n"
-      + "piece Open\nallowance 10\nmove 0 0\nline 100 0\nline 100 100\nline 0 2\nend\n"
-    expect run_command("--plan", input) == CommandResult {
-      exit_code: 1,
-      stdout: "1. Patch: 1 sheet; cut 120 x 120 mm\n",
-      stderr: "tile: line 13: the stitching line isn't closed: it has to end within 1 mm of its start\n",
-    }
-  })
-}
-
-test "so is one that crosses itself" with scenarios {
-  with_tool(() => {
-    input = "units cm\npiece Bow\nallowance 1\nmove 0 0\nline 20 8\nline 20 0\nline 0 10\nclose\n"
-      + "end\n"
-    expect run_command("", input) == CommandResult {
-      exit_code: 1,
-      stderr: "tile: line 9: the stitching line crosses or touches itself\n",
-    }
-  })
-}
-
-test "so is an allowance that no edge follows" with scenarios {
-  with_tool(() => {
-    input = "units cm\npiece Tab\nmove 0 0\nline 10 0\nline 10 4\nclose\nallowance 1.5\nend\n"
-    expect run_command("", input) == CommandResult {
-      exit_code: 1,
-      stderr: "tile: line 8: no edge follows an `allowance` in the stitching line\n",
-    }
-  })
-}
-
-test "so are a bad width, at its own line, and a cutting line that's out of range" with scenarios {
-  with_tool(() => {
-    expect run_command("", input: cuff.replace("move", "allowance 301\nmove")) == CommandResult {
-      exit_code: 1,
-      stderr: "tile: line 3: `301` isn't a number or a fraction from 0 to 300 mm\n",
-    }
-
-    expect run_command("", input: cuff.replace("move 0", "allowance 1\nmove -100000"))
-      == CommandResult {
-        exit_code: 1,
-        stderr: "tile: line 9: the cutting line goes more than 100 m from zero\n",
-      }
-  })
-}
-
-const tab_pdf: [u8] = embed "golden/tab.pdf"
-
-test "a piece with no allowance above 0 has the pages that it always had" with scenarios {
-  with_tool(() => {
-    drawing = "move 0 0\nline 10 0\nline 10 4\nmove 5 0\nline 5 1\n"
-    printed = run_command("", input: "units cm\npiece Tab\nallowance 0\n{drawing}end\n")
-    expect printed.exit_code == 0 and printed.stderr == "1. Tab: 1 sheet\n"
-    expect printed.stdout.bytes == tab_pdf
-  })
-}
-
 // Prints the input with and without numbers, and compares the pages, the reports and the plans.
 fn check_numbering(input: Str, paper: Paper, margin: Int, overlap: Int) {
   options = "--paper {paper.name} --margin {margin} --overlap {overlap}"
@@ -794,55 +735,6 @@ test "so may one where the allowance changes, in a piece with two slivers" with 
   })
 }
 
-test "a piece that's drawn from the inside out is a mistake" with scenarios {
-  with_tool(() => {
-    input = "units mm\npiece Circle skirt\nallowance 15\nmove 110 0\narc 0 0 360\n"
-      + "move 700 0\narc 0 0 360\nend\n"
-    expect run_command("", input) == CommandResult {
-      exit_code: 1,
-      stderr: "tile: line 8: a marking goes around the stitching line: draw the outer edge first\n",
-    }
-  })
-}
-
-test "a hole, an open marking and a piece with no allowance aren't" with scenarios {
-  with_tool(() => {
-    input = "units mm\npiece Peplum\nallowance 15\nmove 300 0\narc 0 0 360\nmove 110 0\n"
-      + "arc 0 0 360\nend\nunits mm\npiece Gusset\nallowance 10\nmove 0 0\nline 100 0\n"
-      + "line 100 100\nline 0 100\nclose\nmove -20 -20\nline 120 120\nend\nunits mm\n"
-      + "piece Ruff\nmove 30 0\narc 0 0 360\nmove 80 0\narc 0 0 360\nend\n"
-    expect run_command("--plan", input) == CommandResult {
-      exit_code: 0,
-      stdout: "1. Peplum: 12 sheets; cut 630 x 630 mm\n2. Gusset: 1 sheet; cut 120 x 120 mm\n"
-        + "3. Ruff: 1 sheet; cut 160 x 160 mm\n",
-    }
-  })
-}
-
-test "a tapered point is cut like any other, drawn either way" with scenarios {
-  with_tool(() => {
-    input = "units mm\npiece Taper\nallowance 15\nmove 0 0\nline 300 0\nline 300 100\n"
-      + "curve 200 0 100 0 0 0\nend\nunits mm\npiece Taper, drawn backward\n"
-      + "allowance 15\nmove 300 0\nline 0 0\ncurve 100 0 200 0 300 100\nclose\nend\n"
-    expect run_command("--plan", input) == CommandResult {
-      exit_code: 0,
-      stdout: "1. Taper: 2 sheets; cut 345 x 147 mm\n"
-        + "2. Taper, drawn backward: 2 sheets; cut 345 x 147 mm\n",
-    }
-  })
-}
-
-test "a line that doubles back along another is a mistake" with scenarios {
-  with_tool(() => {
-    input = "units mm\npiece Spike\nallowance 15\nmove 0 0\nline 300 0\nline 200 0\n"
-      + "line 200 100\nclose\nend\n"
-    expect run_command("", input) == CommandResult {
-      exit_code: 1,
-      stderr: "tile: line 9: the stitching line crosses or touches itself\n",
-    }
-  })
-}
-
 const notch_and_slit_pdf: [u8] = embed "golden/notch_and_slit.pdf"
 
 test "a thin notch with no sliver is left, and a sliver's slit is filled" with scenarios {
@@ -919,18 +811,6 @@ test "a short line after an arc will do as the edge of `allowance 0`, but not of
       exit_code: 1,
       stdout: "1. Fan: 1 sheet; cut 100 x 101 mm\n",
       stderr: "tile: line 15: no edge follows an `allowance` in the stitching line\n",
-    }
-  })
-}
-
-test "`draw the outer edge first` is reported ahead of the stitching line's other mistakes"
-    with scenarios {
-  with_tool(() => {
-    input = "units mm\npiece Skirt\nallowance 15\nmove 110 0\narc 0 0 350\nmove 700 0\n"
-      + "allowance 40\narc 0 0 360\nend\n"
-    expect run_command("", input) == CommandResult {
-      exit_code: 1,
-      stderr: "tile: line 9: a marking goes around the stitching line: draw the outer edge first\n",
     }
   })
 }

@@ -8,10 +8,9 @@ import ./ruling
 import ./samples { Measure }
 import ./survey { holds, lines_of, places_on }
 import ./tiling
-import ./viewer { Place }
 
 // Reads commands that have semicolons between them, after a first line of `units mm`.
-fn read_all(text: Str) -> List<Piece> {
+pub fn read_all(text: Str) -> List<Piece> {
   var reader = Reader.new(), pieces = List<Piece>()
   for line in "units mm;{text}".split(';') {
     if reader.feed(line) is some(piece) { pieces.push(piece) }
@@ -20,6 +19,10 @@ fn read_all(text: Str) -> List<Piece> {
   reader.check_ended()
   pieces
 }
+
+pub fn read_one(drawing: Str) -> Piece { read_all("piece A; {drawing}; end")[0] }
+
+pub const three_sides = "move 0 0; line 100 0; line 100 50; line 0 50"
 
 test "close goes back to the last move" {
   (a, b, c) = (point(1000, 1000), point(2000, 1000), point(1000, 3000))
@@ -135,46 +138,6 @@ test "damaged input is refused, or else gives pieces that can be tiled" (
   }
 }
 
-const three_sides = "move 0 0; line 100 0; line 100 50; line 0 50"
-
-fn read_one(drawing: Str) -> Piece { read_all("piece A; {drawing}; end")[0] }
-
-test "the first run is the stitching line, and later ones are markings that get no allowance" {
-  dart = "move 40 -90; line 50 20; line 60 -90; close"
-  drawing = "move 7 7; line 7 7; {three_sides}; close; {dart}; grain 9 9 9 30"
-  (plain, piece) = (read_one(drawing), read_one("allowance 10; {drawing}"))
-  expect piece.stitching == plain.heavy[..4] and piece.markings == plain.heavy[4..]
-  expect piece.grain == plain.grain and piece.cut_size() == (120, 70)
-}
-
-test "an allowance lasts until the next, in the unit that it was given in, and not past the end" {
-  hemmed = "allowance 99; units cm; allowance 1; units mm; {three_sides}; allowance 40; close"
-  pieces = read_all("piece A; {hemmed}; end; piece B; {three_sides}; end")
-  expect pieces.map(piece => piece.cut_size()) == [(150, 70), (100, 50)]
-  expect not pieces[1].has_allowance()
-}
-
-test "an allowance of 0 changes nothing, even on a line that's open or crosses itself" {
-  drawing = "{three_sides}; line 50 -9; move 1 1; line 2 2"
-  expect read_one("{each("", "allowance 5;")} allowance 0; {drawing}") == read_one(drawing)
-}
-
-test "an allowance needs a piece, and an edge of the stitching line after it" {
-  expect read_all("allowance 1") fails DrawingError.outside_piece
-
-  given = "allowance {each(0, 15)}"
-  unused = each(
-    "close; {given}",
-    "close; {given}; line 0 0",
-    "close; {given}; move 5 5; line 9 9",
-    "close; move 5 5; {given}; line 9 9",
-    "line 0 1; {given}; close",
-    "line 0 1; {given}; line 0 0",
-  )
-  expect read_one("{three_sides}; {unused}") fails AllowanceError.unused_allowance
-  expect read_one("{three_sides}; line 0 1.001; {given}; close") succeeds
-}
-
 test "a sliver gives the same cutting line whether or not it's drawn, and is printed if it is" {
   open = "allowance 10; {three_sides}; line {each("0 1", "0.6 -0.8", "-0.3 -0.4")}"
   closed = read_one("{open}; {each("close", "line 0 0")}; move 5 5; arc 6 6 90")
@@ -188,27 +151,6 @@ test "a curve's last line is an edge, however short" {
   // With all 16 edges, each corner is 103 mm out. Without the last, one would be 109 mm out.
   expect button.stitching.size == 16
   expect button.heavy.all(line => line.to.is_near(point(0, 0), 103 * mm))
-}
-
-test "with an allowance, the stitching line has to be closed and simple" {
-  open = each("line 0 1.001", "move 0 50; line 0 0")
-  expect read_one("allowance 1; {three_sides}; {open}") fails AllowanceError.not_closed
-
-  tangled = each(
-    "{three_sides}; line 50 0; close",
-    "{three_sides}; close; line 9 9; line 9 5; close",
-    "move 0 0; line 0.5 0",
-    "move 0 0; line 0.5 0; close",
-    "move 50 0; arc 0 0 360; arc 0 0 360",
-  )
-  expect read_one("allowance 1; {tangled}") fails AllowanceError.meets_itself
-}
-
-test "the cutting line may be up to 100 m from zero" {
-  (x, y) = each((99_990, 9), (-99_990, 9), (9, 99_990), (9, -99_990))
-  drawing = "move 0 0; line {x} 0; line {x} {y}; line 0 {y}; close"
-  expect read_one("allowance 10; {drawing}") succeeds
-  expect read_one("allowance 10.001; {drawing}") fails AllowanceError.cut_out_of_range
 }
 
 test "a cape's neck has a cutting line, though its front opening is filled" {
@@ -352,125 +294,6 @@ test "a slit beside a short edge is filled to that edge's end, and a wide notch 
 
   expect read_one("move 50 100; line 40 70; {rest}").heavy
     .any(line => { line.is_near(point(50_000, 100_000), 0) })
-}
-
-test "a closed marking is refused just if it's over 1 mm past all four sides of the stitching" {
-  past = List.filled_by(4, _ => each(1.0, 1.001))
-  (left, right, bottom, top) = (-past[0], 100.0 + past[1], -past[2], 50.0 + past[3])
-  (gap, width) = (each(0.0, 1.0, 1.001), each(0, 15))
-  diamond =
-    "move {left} 25; line 50 {bottom}; line {right} 25; line 50 {top}; line {left} {25.0 + gap}"
-  notch = "move 5 5; move 6 6; line 9 9"
-  markings = each(diamond, "{notch}; {diamond}; {notch}; move 0 0")
-
-  var problem = ""
-  _ = read_one("allowance {width}; {three_sides}; close; {markings}") catch AllowanceError(error) {
-    problem = error.message
-  }
-
-  if width > 0 and gap <= 1.0 and past.all(by => by > 1.0) {
-    expect problem.contains("draw the outer edge first")
-  } else {
-    expect problem == ""
-  }
-}
-
-test "markings that only go around the stitching line together aren't refused" {
-  darts = "move -9 -9; line 5 5; line 5 0; close; move 109 59; line 95 45; line 95 50; close"
-  expect read_one("allowance 15; {three_sides}; close; {darts}; move 0 0; line -9 -9") succeeds
-}
-
-test "a crescent's tip is sound" {
-  expect read_one(
-    "allowance 15; move 0 0; arc 0 300 60; line 200 200; curve 180 60 100 0 0 0"
-  ) succeeds
-}
-
-// One side of a piece, and its commands to draw it forward from `from`, and backward to there.
-data Stroke { from: Place, forward: Text, backward: Text, allowance: Text = "" }
-
-// A piece with two sides that are tangent at zero, and meet nowhere else. One is a line or an arc
-// that bends down, and the other is a curve that rises. Between them is a point, or else a slit.
-fn random_taper(edit rng: random.Rng, across: Place, is_slit: Bool) -> List<Stroke> {
-  up = vec2(-across.y, across.x)
-  (length, rise) =
-    ([40.0, 300.0, 2000.0][rng.below(3)], [0.05, 0.9, 1.1, 20.0, 100.0][rng.below(5)])
-  (tip, high) = (vec2(0.0, 0.0), across * length + up * rise)
-  (near, far) = (typed(across * (length / 3.0)), typed(across * (length / 1.5)))
-  (below, above) = [(15, 15), (15, 0), (0, 15)][rng.below(3)]
-
-  var low = across * length
-  var lower = Stroke {
-    from: tip,
-    forward: "line {typed(low)}",
-    backward: "line 0 0",
-    allowance: "allowance {below};",
-  }
-
-  if rng.below(2) == 0 {
-    center = typed(up * (-2.0 * length))
-    low = low - up * (length * (2.0 - 3.0.sqrt()))
-    lower = Stroke { ..lower, forward: "arc {center} -30", backward: "arc {center} 30" }
-  }
-
-  var corners: List<Place> = [low], strokes: List<Stroke> = [lower]
-  if is_slit {
-    corners += [(1.0, -3.0), (-3.0, -3.0), (-3.0, 3.0), (1.0, 3.0)].map(
-      ((x, y)) => (across * x + up * y) * length
-    )
-  }
-
-  for i, from in corners {
-    to = corners.get(i + 1) else high
-    strokes.push(Stroke { from, forward: "line {typed(to)}", backward: "line {typed(from)}" })
-  }
-
-  curve = Stroke {
-    from: high,
-    forward: "curve {far} {near} 0 0",
-    backward: "curve {near} {far} {typed(high)}",
-    allowance: "allowance {above};",
-  }
-
-  strokes + [curve]
-}
-
-test "sides that meet only at their corner are sound, from any start and in either direction" (
-  seed: u64,
-  is_slit: Bool,
-  is_backward: Bool,
-) {
-  var rng = random.new(seed)
-  across = toward([0.0, rng.float() * tau][rng.below(2)])
-  strokes = random_taper(edit rng, across, is_slit)
-  first = rng.below(strokes.size)
-  in_order = strokes[first..] + strokes[..first]
-  sides = if is_backward {
-    in_order.reversed().map(stroke => stroke.allowance + stroke.backward)
-  } else {
-    in_order.map(stroke => stroke.allowance + stroke.forward)
-  }
-
-  piece = read_one("move {typed(in_order[0].from)}; {sides.join("; ")}")
-  around = lines_of(piece.heavy)
-  survey.check_simple(around)
-  expect lines_of(piece.stitching).all(line => holds(around, line.to, 0.05))
-
-  // A point's allowance goes on for twice its width.
-  beyond = around.map(line => -line.to.dot(across))
-  expect is_slit or (beyond.any(by => by > 29.5) and beyond.all(by => by < 30.5))
-}
-
-test "a curve that really crosses, or all but retraces the whole line, is refused" {
-  crossed = each(
-    "move 0 0; line 300 0; line 300 100; curve 200 0 100 -30 0 0",
-    "move 0 0; line 300 0; line 300 100; curve 200 -200 100 100 0 0",
-    "move 0 0; line 300 0; curve 200 0 100 0 0 0",
-    "move 100 0; arc 0 0 90; arc 0 0 -90",
-    "move 0 0; line 500 0; curve 500 300 300 500 0 500; line 0.3 500.1; close",
-    "move 0 0; line 900 0; line 905 0; line 905 5; line 900 0.5; curve 600 -1.2 300 -1.2 0 0",
-  )
-  expect read_one("allowance 15; {crossed}") fails AllowanceError.meets_itself
 }
 
 test "a sliver doesn't deepen a notch into a slit, beside an arc that bends away from the band" {
