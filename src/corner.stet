@@ -4,7 +4,7 @@ import ./band { BandEnd, heading, right_of, slack }
 import ./curves { vector }
 import ./geometry { Point, Segment, closed_line }
 import ./slit { Slit }
-import ./stitching { Side, StitchingLine }
+import ./stitching { CornerSide, StitchingLine }
 
 // Where one edge's band ends and the next one's begins. Both ends are measured from `origin`, and
 // their bases are the same, except at a sliver.
@@ -12,8 +12,8 @@ pub type Corner {
   origin: Point,
   before: BandEnd,
   after: BandEnd,
-  arriving: Side,
-  leaving: Side,
+  arriving: CornerSide,
+  leaving: CornerSide,
   is_before_wider: Bool,  // It's true in a tie.
   is_outward: Bool,
   pub readonly has_sliver: Bool,
@@ -48,13 +48,13 @@ pub fn Corner.new(stitched: StitchingLine, position: Int) -> Corner {
 }
 
 // The ways that two bands can be joined.
-type Kind =
+type CornerKind =
   | extended(tips: List<Vec2<F64>>)          // The outer sides run on, to meet or to be cut off.
   | slit(Slit)                               // A sliver has opened a slit, which is filled.
   | stepped(from: Vec2<F64>, to: Vec2<F64>)  // One band ends square, and the other runs up to it.
   | overlapping                              // The bands already cover the corner.
 
-fn Corner.kind(self) -> Kind {
+fn Corner.kind(self) -> CornerKind {
   if @extended_tips() is some(tips) { return :extended(tips) }
 
   // This comes before a step, which might only get across the slit's foot.

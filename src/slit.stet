@@ -4,7 +4,7 @@ import vectors { Vec2 }
 import ./band { BandEnd, heading, slack }
 import ./curves { vector }
 import ./geometry { Point }
-import ./stitching { Side, longest_sliver }
+import ./stitching { CornerSide, longest_sliver }
 
 // A slit may widen by this much from its sliver, since a sliver or an arc tilts its sides a little.
 // Anything that opens wider is the notch of an ordinary inward corner.
@@ -16,7 +16,7 @@ pub type Slit { wider: BandEnd, narrower: BandEnd, up: Vec2<F64>, wall: List<Vec
 
 // Takes the bands at a sliver, which are measured from `origin`, and the narrower one's side of the
 // corner. Returns none if there's no slit.
-pub fn find(wider: BandEnd, narrower: BandEnd, side: Side, origin: Point) -> Slit? {
+pub fn find(wider: BandEnd, narrower: BandEnd, side: CornerSide, origin: Point) -> Slit? {
   up = try (wider.outer - wider.base).normalize()  // With no allowance, there's nothing to slit.
   sliver = (wider.base - narrower.base).length()
 

@@ -95,17 +95,17 @@ fn StitchingLine.crossings_beyond(self, line: Segment) -> Int {
 }
 
 // One side of a corner. It gives each edge in turn, heading away from the corner, once around.
-pub type Side { parts: [Part], start: Int, is_forward: Bool, passed: Int = 0 }
+pub type CornerSide { parts: [Part], start: Int, is_forward: Bool, passed: Int = 0 }
 
 // Returns the sides that arrive at and leave the corner after the edge at `position`.
-pub fn StitchingLine.sides_after(self, position: Int) -> (Side, Side) {
+pub fn StitchingLine.sides_after(self, position: Int) -> (CornerSide, CornerSide) {
   (
-    Side { parts: @parts, start: position, is_forward: false },
-    Side { parts: @parts, start: position + 1, is_forward: true },
+    CornerSide { parts: @parts, start: position, is_forward: false },
+    CornerSide { parts: @parts, start: position + 1, is_forward: true },
   )
 }
 
-pub Side is Iterator {
+pub CornerSide is Iterator {
   fn next(edit self) -> Segment? {
     while @passed < @parts.size {
       position = if @is_forward { @start + @passed } else { @start - @passed }
