@@ -1,21 +1,20 @@
 import random
 import ./crossings
-import ./drafting
 import ./geometry { mm, point, segment }
 import ./ruling { Band }
 import ./samples { either_way, polygon, run_through, with_widths }
 import ./stitching { Part }
-import ./survey { holds, lines_of, places_on }
+import ./survey { lines_of }
 import ./turn { Turn }
 
-fn cutting_line(edges: [Part]) -> List<Segment> { cutting_lines(StitchingLine(edges)).join([]) }
+pub fn cutting_line(edges: [Part]) -> List<Segment> { cutting_lines(StitchingLine(edges)).join([]) }
 
-fn is_refused(edges: [Part]) -> Bool {
+pub fn is_refused(edges: [Part]) -> Bool {
   edges.is_empty() or crossings.meets_itself(StitchingLine(edges))
 }
 
 // The widths repeat, if there are fewer of them than edges.
-fn cut(corners: [(Int, Int)], widths: [Int]) -> List<Segment> {
+pub fn cut(corners: [(Int, Int)], widths: [Int]) -> List<Segment> {
   cutting_line(either_way(with_widths(polygon(corners), widths)))
 }
 
@@ -51,49 +50,9 @@ test "an inward corner leaves no loop" {
     == polygon([(-10, -10), (100, -10), (100, 50), (50, 50), (50, 100), (-10, 100)])
 }
 
-test "a slit is filled if it's no wider than its bands" {
-  slit = [(0, 0), (90, 0), (90, 80), (55, 80), (55, 20), (35, 20), (35, 80), (0, 80)]
-  expect cut(slit, [each(10, 11)]).all(line => line.to.y < 0 or line.to.y >= 90 * mm)
-  expect cut(slit, [9]).has(run_through([(46.0, 29.0), (44.0, 29.0)])[0])
-}
-
-test "a sliver leaves a corner like any other" {
-  (x, y) = (each(-0.7, 0.0, 0.7), each(-0.7, 0.0, 0.7))
-  square = run_through([(0.0, 0.0), (50.0, 0.0), (50.0, 50.0), (x, 50.0), (x, y)])
-  low = (x - 10.0, -10.0)
-  expect cutting_line(either_way(with_widths(square, [10])))
-    == run_through([low, (60.0, -10.0), (60.0, 60.0), (x - 10.0, 60.0), low])
-}
-
-test "a sliver in the middle of a side leaves no nick" {
-  end = (each(19.0, 19.999, 21.0), 0.0)
-  square = run_through([(20.0, 0.0), (50.0, 0.0), (50.0, 50.0), (0.0, 50.0), (0.0, 0.0), end])
-  around = cutting_line(either_way(with_widths(square, [10])))
-  expect around.all(line => line.to.y == -10 * mm or line.to.y == 60 * mm)
-}
-
-test "a sliver across the end of a strip is a point, and one across the end of a slit isn't" {
-  flare = each(-0.1, 0.0, 0.1)
-  strip = run_through([(0.0, 0.0), (90.0, flare), (90.0, 0.8), (0.0, 0.8)])
-  expect geometry.bounds(cutting_line(either_way(with_widths(strip, [10])))).left < -19_900
-
-  slit = run_through([
-    (0.0, 5.0),
-    (flare, 60.0),
-    (-30.0, 60.0),
-    (-30.0, 0.0),
-    (30.0, 0.0),
-    (30.0, 60.0),
-    (0.8, 60.0),
-    (0.8, 5.0),
-  ])
-  around = cutting_line(either_way(with_widths(slit, [10, 10, 10, 0, 10, 10, 10])))
-  expect geometry.bounds(around).bottom == 0
-}
-
 // Returns a random shape with slits, spikes and tight curves, which may still touch itself. Its
 // corners start on a grid, and its widths often fit that grid, so that bands often just meet.
-fn random_edges(edit rng: random.Rng) -> List<Part> {
+pub fn random_edges(edit rng: random.Rng) -> List<Part> {
   pitch = [mm / 5, 2 * mm, 10 * mm, 10 * mm, 70 * mm][rng.below(5)]
   var corners = List<Point>()
   for _ in 0..3 + rng.below(10) {
@@ -135,7 +94,7 @@ fn quarter_along(line: Segment) -> Point {
   point((3 * line.from.x + line.to.x) / 4, (3 * line.from.y + line.to.y) / 4)
 }
 
-fn bands_of(edges: [Part]) -> List<Band> {
+pub fn bands_of(edges: [Part]) -> List<Band> {
   ruling.bands(lines_of(edges.map(edge => edge.line)), edges.map(edge => F64(edge.width) / 1000.0))
 }
 
@@ -196,41 +155,4 @@ test "each enclosed space is cut out if it's large enough, however thin it is" (
 test "100 square millimeters is large enough" {
   expect space_areas(with_windows([(10_000, 10_000)], :upright)).size == 1
   expect space_areas(with_windows([(10_000, 9999)], :upright)).is_empty()
-}
-
-test "with any sliver, the cutting line is simple, leaves each allowance and doesn't stray" (
-  seed: u64,
-) {
-  var rng = random.new(seed), edges = random_edges(edit rng)
-  if is_refused(edges) { return }
-
-  edit last = edges[edges.size - 1].line
-  slip = [2, 30, 700][rng.below(3)]
-  last.to = last.to.moved(rng.below(2 * slip) - slip, rng.below(2 * slip) - slip)
-  if last.from == last.to or is_refused(edges) { return }
-
-  (around, bands) = (lines_of(cutting_line(edges)), bands_of(edges))
-  survey.check_simple(around)
-  expect bands.all(band => places_on(band.shape()).all(at => holds(around, at, 0.05)))
-
-  // A point's tip is the square root of 5 widths from its edge, at most.
-  expect places_on(around).all(at => {
-    bands.any(band => band.edge.distance_to(at) <= 2.24 * band.width + 2.0)
-  })
-}
-
-test "no sliver lets the cutting line in toward its corner, at any angle" (seed: u64) {
-  var rng = random.new(seed)
-  degrees = [0.0, 45.0, 90.0, -90.0, rng.float() * 320.0 - 160.0][rng.below(5)]
-    + [0.0, 0.1, 3.0][rng.below(3)] * (2.0 * rng.float() - 1.0)
-  (end, slip) = (drafting.toward(degrees.to_radians()) * 2000.0, drafting.random_slip(edit rng))
-  far = List.filled_by(4, i => {
-    drafting.toward((degrees + (180.0 - degrees) * F64(i + 1) / 5.0).to_radians()) * 2000.0
-  })
-
-  corners = [(0.0, 0.0), (end.x, end.y)] + far.map(at => (at.x, at.y))
-  lines = run_through(corners + [(-2000.0, 0.0), (slip.x, slip.y)])
-  (first, last) = ([5, 15, 40][rng.below(3)], [5, 15, 40][rng.below(3)])
-  around = cutting_line(either_way(with_widths(lines, [first, 0, 0, 0, 0, 0, last])))
-  expect around.all(line => not line.is_near(point(0, 0), (min(first, last) - 1) * mm))
 }

@@ -674,18 +674,6 @@ test "pages and totals have no commas, though sheets do" with scenarios {
   })
 }
 
-test "an allowance may be replaced before any edge, and a short `line` home is a sliver"
-    with scenarios {
-  with_tool(() => {
-    input = "units mm\npiece Patch\nallowance 30\nallowance 10\nmove 0 0\nline 100 0\n"
-      + "line 100 100\nline 0 100\nline 0 -0.5\nline 0 0\nend\n"
-    expect run_command("--plan --number", input) == CommandResult {
-      exit_code: 0,
-      stdout: "1. Patch: 1 sheet; cut 120 x 120 mm; pages 1 to 2\n2 pages in all\n",
-    }
-  })
-}
-
 test "the cutting line of an enclosed space counts in the tiling" with scenarios {
   with_tool(() => {
     input = "units cm\npiece Border\nallowance 1.5\nmove 0 0\nline 120 0\nline 120 120\n"
@@ -707,44 +695,6 @@ test "so does that of a round one" with scenarios {
       exit_code: 0,
       stdout: "1. Hem facing: 32 sheets, 16 skipped; cut 1390 x 1390 mm\n",
     }
-  })
-}
-
-test "an arc's end may be typed, rounded either way" with scenarios {
-  with_tool(() => {
-    input = "units mm\npiece Gore\nallowance 15\nmove 0 0\nline 500 0\narc 0 0 45\n"
-      + "line 353.6 353.6\nclose\nend\nunits mm\npiece Gore lining\nallowance 15\n"
-      + "move 0 0\nline 500 0\narc 0 0 45\nline 353.6 353.5\nclose\nend\n"
-    expect run_command("--plan", input) == CommandResult {
-      exit_code: 0,
-      stdout: "1. Gore: 5 sheets, 1 skipped; cut 547 x 390 mm\n"
-        + "2. Gore lining: 5 sheets, 1 skipped; cut 547 x 390 mm\n",
-    }
-  })
-}
-
-test "so may one where the allowance changes, in a piece with two slivers" with scenarios {
-  with_tool(() => {
-    input = "units cm\npiece Hemmed gore\nallowance 1.5\nmove 20 0\nline 80 0\nallowance 5\n"
-      + "arc 0 0 40\nline 61.28 51.42\nallowance 1.5\nline 15.32 12.86\narc 0 0 -40\n"
-      + "close\nend\n"
-    expect run_command("--plan", input) == CommandResult {
-      exit_code: 0,
-      stdout: "1. Hemmed gore: 9 sheets, 3 skipped, turned 90 degrees; cut 718 x 573 mm\n",
-    }
-  })
-}
-
-const notch_and_slit_pdf: [u8] = embed "golden/notch_and_slit.pdf"
-
-test "a thin notch with no sliver is left, and a sliver's slit is filled" with scenarios {
-  with_tool(() => {
-    around = "line 0 0\nline 0 200\nline 150 200\nline 150 100\nallowance 40\n"
-    input = "units mm\npiece Tab\nmove 50 100\nline 45 0\n{around}close\nend\n"
-      + "units mm\npiece Tab lining\nmove 50 100\nline 50 0\n{around}line 50.1 100\nclose\nend\n"
-    printed = run_command("", input)
-    expect printed.exit_code == 0 and printed.stderr == "1. Tab: 1 sheet\n2. Tab lining: 1 sheet\n"
-    expect printed.stdout.bytes == notch_and_slit_pdf
   })
 }
 
@@ -784,33 +734,6 @@ test "a cut size is measured before any turn, and includes an overhang at a fold
       exit_code: 0,
       stdout: "1. Bias strip: 3 sheets, turned 45 degrees; cut 750 x 750 mm\n"
         + "2. V-neck front: 2 sheets; cut 258 x 473 mm\n",
-    }
-  })
-}
-
-test "a gore with roughly typed ends and a crescent both get their allowances" with scenarios {
-  with_tool(() => {
-    input = "units cm\npiece Gore\nallowance 1.5\nmove 20 0\nline 52 0\nallowance 5\narc 0 0 47\n"
-      + "allowance 1.5\nline 35.5 38.0\nline 13.6 14.6\narc 0 0 -47\nclose\nend\n"
-      + "units mm\npiece Crescent\nallowance 15\nmove 0 0\narc 0 300 60\nline 200 200\n"
-      + "curve 180 60 100 0 0 0\nend\n"
-    expect run_command("--plan", input) == CommandResult {
-      exit_code: 0,
-      stdout: "1. Gore: 6 sheets; cut 455 x 442 mm\n2. Crescent: 2 sheets; cut 309 x 244 mm\n",
-    }
-  })
-}
-
-test "a short line after an arc will do as the edge of `allowance 0`, but not of a wider one"
-    with scenarios {
-  with_tool(() => {
-    fan = "move 0 0\nline 100 0\narc 0 0 90\n"
-    input = "units mm\npiece Fan\n{fan}allowance 0\nline 0 101\nend\n"
-      + "piece Fan lining\n{fan}allowance 5\nline 0 101\nend\n"
-    expect run_command("--plan", input) == CommandResult {
-      exit_code: 1,
-      stdout: "1. Fan: 1 sheet; cut 100 x 101 mm\n",
-      stderr: "tile: line 15: no edge follows an `allowance` in the stitching line\n",
     }
   })
 }

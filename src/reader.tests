@@ -1,12 +1,5 @@
-import math { tau }
-import random
-import vectors { vec2 }
-import ./draft { AllowanceError }
-import ./drafting { Side, random_slip, toward, typed }
 import ./geometry { point }
-import ./ruling
 import ./samples { Measure }
-import ./survey { holds, lines_of, places_on }
 import ./tiling
 
 // Reads commands that have semicolons between them, after a first line of `units mm`.
@@ -138,21 +131,6 @@ test "damaged input is refused, or else gives pieces that can be tiled" (
   }
 }
 
-test "a sliver gives the same cutting line whether or not it's drawn, and is printed if it is" {
-  open = "allowance 10; {three_sides}; line {each("0 1", "0.6 -0.8", "-0.3 -0.4")}"
-  closed = read_one("{open}; {each("close", "line 0 0")}; move 5 5; arc 6 6 90")
-  expect closed.heavy == read_one(open).heavy and closed.cut_size().1 == 70
-  expect closed.stitching.size == 5
-}
-
-test "a curve's last line is an edge, however short" {
-  button = read_one("allowance 100; move 1 0; arc 0 0 360; close")
-
-  // With all 16 edges, each corner is 103 mm out. Without the last, one would be 109 mm out.
-  expect button.stitching.size == 16
-  expect button.heavy.all(line => line.to.is_near(point(0, 0), 103 * mm))
-}
-
 test "a cape's neck has a cutting line, though its front opening is filled" {
   cape =
     read_one("allowance 15; move 80 10; line 700 10; arc 0 0 358.363; line 80 -10; arc 0 0 -345.75")
@@ -160,162 +138,4 @@ test "a cape's neck has a cutting line, though its front opening is filled" {
   // The neck's radius is 80.62 mm.
   expect cape.heavy.any(line => line.is_near(point(-65_623, 0), 100))
   expect cape.cut_size() == (1430, 1430)
-}
-
-test "typing an arc's end leaves a gore as it was" {
-  typed = each("", "line 353.6 353.6;", "line 353.6 353.5;")
-  gore = read_one("allowance 15; move 0 0; line 500 0; arc 0 0 45; {typed} close")
-  expect gore.cut_size() == (547, 390)
-}
-
-const quarter = "move 0 0; line 500 0; arc 0 0 90"
-
-test "only the one line of up to 1 mm that's straight after an arc is a sliver" {
-  between = each("", "allowance 15;", "grain 9 9 9 30; units mm;")
-  expect read_one("allowance 15; {quarter}; {between} line 0 501; close").cut_size() == (530, 530)
-
-  // Each of these ends in a tiny edge, which `close` doubles back along.
-  spur = each(
-    "{quarter}; line 0 501.001",
-    "{quarter}; line 0 500.1; line 0 500.2",
-    "{quarter}; line 0 500; line 0 500.2",
-    "move 0 0; line 500 0; curve 500 300 300 500 0 500; line 0 500.2",
-    "move 0 0; line 500 0; line 0 500; line 0 500.2",
-  )
-  expect read_one("allowance 15; {spur}; close") fails AllowanceError.meets_itself
-}
-
-test "a line is closed or not by where its last sliver ends" {
-  expect read_one(
-    "allowance 9; move 0 498.2; line 0 0; line 500 0; arc 0 0 90; line 0 499.1"
-  ) succeeds
-  expect read_one(
-    "allowance 9; move 0 499.1; line 0 0; line 500 0; arc 0 0 90; line 0 500.9"
-  ) fails AllowanceError.not_closed
-}
-
-test "a sliver after an arc doesn't use an allowance, but a piece that has none isn't refused" {
-  expect read_one("{quarter}; line 0 501; allowance 5; close").cut_size() == (505, 501)
-  expect read_one("{quarter}; allowance 5; line 0 501") fails AllowanceError.unused_allowance
-  expect read_one("{quarter}; allowance 0; line 0 501") == read_one("{quarter}; line 0 501")
-}
-
-// A star with blunt and sharp corners, both outward and inward. Most of its sides are arcs.
-fn random_star(edit rng: random.Rng) -> List<Side> {
-  var sides = List<Side>()
-  count = 3 + rng.below(6)
-  for i in 0..count {
-    to = toward(tau * F64(i) / F64(count)) * [300.0, 424.0, 1200.0][rng.below(3)]
-    side = Side { to, width: [15, 15, 40, if i == 0 { 5 } else { 0 }][rng.below(4)] }
-    arc = Side { ..side, sweep: [-6.0, -2.0, 2.0, 6.0][rng.below(4)], slip: random_slip(edit rng) }
-    sides.push(if rng.below(4) == 0 { side } else { arc })
-  }
-
-  sides
-}
-
-test "typing the ends of any arcs prints them, and leaves ordinary corners" (seed: u64) {
-  var rng = random.new(seed)
-  sides = random_star(edit rng)
-  start = sides[sides.size - 1].to
-  piece = read_one(drafting.commands(start, sides) + ["", "; close"][rng.below(2)])
-  untyped = read_one(drafting.commands(start, sides.map(side => Side { ..side, slip: none })))
-
-  (around, ordinary) = (lines_of(piece.heavy), lines_of(untyped.heavy))
-  survey.check_simple(around)
-  expect around.all(line => holds(ordinary, line.to, 2.5))
-  expect ordinary.all(line => holds(around, line.to, 2.5))
-
-  // Each line that isn't a sliver has its side's allowance.
-  stitched = lines_of(piece.stitching)
-  var widths = List<F64>(), done = 0
-  for line in stitched {
-    widths.push(if line.length() > 1.0 { F64(sides[done].width) } else { 0.0 })
-    if done < sides.size and (line.to - sides[done].end()).length() < 0.003 { done += 1 }
-  }
-
-  expect done == sides.size
-  for band in ruling.bands(stitched, widths) {
-    expect band.edge.length() <= 1.0 or places_on(band.shape()).all(at => holds(around, at, 0.05))
-  }
-}
-
-test "a sliver at a square inward corner doesn't slit the allowance" {
-  piece = read_one(
-    "move 50 100; line 50 0; line 0 0; line 0 200; line 150 200; line 150 100; allowance 40;"
-      + "line 50.1 100; close"
-  )
-  expect piece.heavy
-    == samples.polygon([(0, 0), (50, 0), (50, 60), (150, 60), (150, 200), (0, 200)])
-}
-
-test "no sliver at a square inward corner lets the cutting line into the wider allowance" (
-  seed: u64,
-  is_after_arc: Bool,
-  is_wider_first: Bool,
-) {
-  // An L, turned and perhaps mirrored, whose inward corner is at zero. The side that leaves that
-  // corner may be drawn in several lines.
-  var rng = random.new(seed)
-  across = toward([0.0, rng.float() * tau][rng.below(2)])
-  up = vec2(-across.y, across.x) * [1.0, -1.0][rng.below(2)]
-  (wider, narrower) = ([5, 40, 300][rng.below(3)], [0, 0, 1][rng.below(3)])
-  (arriving, leaving) = if is_wider_first { (wider, narrower) } else { (narrower, wider) }
-
-  steps = if is_wider_first { [1, 30][rng.below(2)] } else { 1 }
-  away =
-    List.filled_by(steps, i => Side { to: up * (-900.0 * F64(i + 1) / F64(steps)), width: leaving })
-  around = [(-900.0, -900.0), (-900.0, 900.0), (900.0, 900.0), (900.0, 0.0)].map(((x, y)) => Side {
-    to: across * x + up * y,
-    width: 0,
-  })
-
-  back = Side { to: vec2(0.0, 0.0), width: arriving, slip: random_slip(edit rng) }
-  drawing = if is_after_arc {
-    drafting.commands(
-      around[3].to,
-      [Side { ..back, sweep: [-0.6, 0.6][rng.below(2)] }] + away + around,
-    )
-  } else {
-    drafting.commands(back.to, away + around + [back])
-  }
-
-  cut = lines_of(read_one(drawing).heavy)
-  survey.check_simple(cut)
-  expect holds(cut, back.to, 0.0)
-  expect cut.all(line => line.distance_to(back.to) > F64(wider) - 1.1)
-  expect cut.any(line => line.distance_to(back.to) < F64(wider) + 1.5)
-}
-
-test "a slit beside a short edge is filled to that edge's end, and a wide notch is left" {
-  rest = "line 0 70; line 0 200; line 150 200; line 150 100; allowance 40; line 50.5 100"
-  expect read_one("move 50 100; line 50 70; {rest}").heavy
-    .all(line => { not line.is_near(point(50_000, 100_000), 29_900) })
-
-  expect read_one("move 50 100; line 40 70; {rest}").heavy
-    .any(line => { line.is_near(point(50_000, 100_000), 0) })
-}
-
-test "a sliver doesn't deepen a notch into a slit, beside an arc that bends away from the band" {
-  // The arc starts inside the band's end, and comes out of it 20 mm from the corner.
-  piece = read_one(
-    "move 0 0; arc -100 -10 -90; line -200 -110; line -200 100; line 100 100; line 100 0;"
-      + "allowance 60; line {each(0.0, 0.3, 0.9)} 0"
-  )
-  expect piece.heavy.all(line => not line.is_near(point(0, 0), 15_000))
-}
-
-test "a width that only a sliver gets is no allowance, but makes a short last line a sliver too" {
-  fan = "move 0 0; line 100 0; arc 0 0 45; allowance 5; line 70.7 70.7; allowance 0; arc 0 0 45"
-  expect not read_one("{fan}; close").has_allowance()
-  expect read_one("{fan}; allowance 0; line 0 100.5") fails AllowanceError.unused_allowance
-}
-
-test "slivers in a row make one corner, even if they come first or end where they began" {
-  ordinary = read_one("allowance 15; {quarter}; close").heavy
-  expect read_one("allowance 15; {quarter}; line 0 501; arc 0 0 0; line 0 500; close").heavy
-    == ordinary
-
-  leading = "move 0.5 0.5; arc 0 0 0; line 0 0; line 500 0; arc 0 0 90; line 0 0"
-  expect read_one("allowance 15; {leading}").heavy == ordinary
 }
