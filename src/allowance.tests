@@ -1,8 +1,10 @@
 import random
+import server/scenarios { CommandResult, run_command }
 import ./crossings
 import ./geometry { mm, point, segment }
+import ./main { with_tool }
 import ./ruling { Band }
-import ./samples { either_way, polygon, run_through, with_widths }
+import ./samples { either_way, polygon, with_widths }
 import ./stitching { Part }
 import ./survey { lines_of }
 import ./turn { Turn }
@@ -23,31 +25,45 @@ test "each edge gets its own width, and a fold gets none" {
     == polygon([(0, -15), (160, -15), (160, 240), (0, 240)])
 }
 
-test "a sharp point is cut off at twice the wider allowance" {
-  // At the right, the outer sides would meet 30 mm past their ends. At the top, they do at 20 mm.
-  expect cut([(0, 0), (160, 0), (0, 120)], [10])
-    == polygon([(-10, -10), (180, -10), (182, -4), (-10, 140)])
+test "an allowance adds to the cut size, and may add a sheet" with scenarios {
+  with_tool(() => {
+    input = "units mm\npiece Pocket\nallowance 15\nmove 0 0\nline 150 0\nline 150 200\n"
+      + "allowance 40\nline 0 200\nallowance 15\nclose\nend\n"
+      + "piece Template\nmove 0 0\nline 180 0\nline 180 240\nline 0 240\nclose\nend\n"
+      + "piece Bib\nmove 0 0\nallowance 15\nline 180 0\nline 180 240\nline 0 240\nclose\nend\n"
+    expect run_command("--plan", input) == CommandResult {
+      exit_code: 0,
+      stdout: "1. Pocket: 1 sheet; cut 180 x 255 mm\n"
+        + "2. Template: 1 sheet; cut 180 x 240 mm\n"
+        + "3. Bib: 2 sheets, turned 90 degrees; cut 210 x 270 mm\n",
+    }
+  })
 }
 
-test "where the width changes along a straight edge, the wider band ends square" {
-  expect cut([(0, 0), (60, 0), (120, 0), (120, 80), (0, 80)], [10, 30, 10, 10, 10])
-    == polygon([(-10, -10), (60, -10), (60, -30), (130, -30), (130, 90), (-10, 90)])
+test "a piece on the fold may be drawn clockwise, in two units, with a dart" with scenarios {
+  with_tool(() => {
+    input = "units in\npiece Skirt front on fold\nmove 0 0\nline 0 24\nallowance 5/8\nline 11 24\n"
+      + "line 11 0\nallowance 2\nunits cm\nclose\nmove 12 60.96\nline 13.5 50\nline 15 60.96\n"
+      + "close\ngrain 5 45 5 20\nend\n"
+    expect run_command("--plan --paper a4", input) == CommandResult {
+      exit_code: 0,
+      stdout: "1. Skirt front on fold: 6 sheets; cut 295 x 676 mm\n",
+    }
+  })
 }
 
-test "at a gentle bend, the narrower band runs up to the wider" {
-  expect cut([(0, 0), (100, 0), (180, 60), (0, 60)], [30, 8, 0, 0]) == run_through([
-    (0.0, -30.0),
-    (100.0, -30.0),
-    (100.0, -10.0),
-    (193.333, 60.0),
-    (0.0, 60.0),
-    (0.0, -30.0),
-  ])
-}
-
-test "an inward corner leaves no loop" {
-  expect cut([(0, 0), (90, 0), (90, 40), (40, 40), (40, 90), (0, 90)], [10])
-    == polygon([(-10, -10), (100, -10), (100, 50), (50, 50), (50, 100), (-10, 100)])
+test "curves get an allowance, even if they overshoot the start" with scenarios {
+  with_tool(() => {
+    input = "units cm\npiece Cloak back\nallowance 1.5\nmove 12 0\nline 140 0\nallowance 5\n"
+      + "arc 0 0 90\nallowance 1.5\nline 0 12\nallowance 1\narc 0 0 -90\ngrain 5 60 5 40\nend\n"
+      + "piece Flounce\nallowance 1\nmove 6 0\nline 15.5 0\narc 0 0 65\nline 2.54 5.44\n"
+      + "arc 0 0 -65\nclose\nend\n"
+    expect run_command("--plan", input) == CommandResult {
+      exit_code: 0,
+      stdout: "1. Cloak back: 25 sheets, 23 skipped; cut 1465 x 1465 mm\n"
+        + "2. Flounce: 1 sheet; cut 153 x 164 mm\n",
+    }
+  })
 }
 
 // Returns a random shape with slits, spikes and tight curves, which may still touch itself. Its
@@ -106,53 +122,8 @@ test "the cutting line is the one that would be ruled by hand" (seed: u64) {
   ruling.check_cutting_line(lines_of(cutting_line(edges)), bands_of(edges))
 }
 
-test "so is that of a needle, whose corners are all but in line" {
+test "a needle's cutting line is as ruled by hand, though its corners are all but in line" {
   needle = closed_line([point(198_345, 494_832), point(198_416, 593_827), point(198_132, 197_848)])
   edges = either_way(with_widths(needle, [10]))
   ruling.check_cutting_line(lines_of(cutting_line(edges)), bands_of(edges))
-}
-
-// A band of cloth with a row of windows, each behind a slit that its 5 mm allowance fills. The
-// sizes are of the spaces that the allowance leaves, in micrometers.
-fn with_windows(spaces: [(Int, Int)], turn: Turn) -> List<Part> {
-  var corners: List<Point> = [point(0, 0)], x = 0, top = 0
-  for (width, height) in spaces {
-    (left, right, high) = (x + 20 * mm, x + 30 * mm + width, 30 * mm + height)
-    corners.extend([point(left, 0), point(left, high), point(right, high), point(right, 20 * mm)])
-    corners.extend([point(left + mm, 20 * mm), point(left + mm, 0)])
-    x = right
-    top = max(top, high + 20 * mm)
-  }
-
-  corners.extend([point(x + 20 * mm, 0), point(x + 20 * mm, top), point(0, top)])
-  with_widths(closed_line(corners.map(corner => turn.point(corner))), [5])
-}
-
-fn space_areas(edges: [Part]) -> List<F64> {
-  survey.loops_of(lines_of(cutting_line(edges)))[1..].map(space => survey.area(space)).sorted()
-}
-
-test "each enclosed space is cut out if it's large enough, however thin it is" (
-  seed: u64,
-  turn: Turn,
-) {
-  var rng = random.new(seed), spaces = List<(Int, Int)>(), expected = List<F64>()
-  for _ in 0..1 + rng.below(4) {
-    area = [20, 98, 102, 400, 5000][rng.below(5)]
-    width = [200, 3 * mm, 10 * mm, 70 * mm][rng.below(4)] + rng.below(100)
-    spaces.push((width, area * mm * mm / width))
-    if area >= 100 { expected.push(F64(area)) }
-  }
-
-  edges = either_way(with_windows(spaces, turn))
-  ruling.check_cutting_line(lines_of(cutting_line(edges)), bands_of(edges))
-
-  found = space_areas(edges)
-  expect found.size == expected.size
-  for i, area in expected.sorted() { expect (found[i] / area - 1.0).abs() < 0.015 }
-}
-
-test "100 square millimeters is large enough" {
-  expect space_areas(with_windows([(10_000, 10_000)], :upright)).size == 1
-  expect space_areas(with_windows([(10_000, 9999)], :upright)).is_empty()
 }

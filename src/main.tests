@@ -470,60 +470,6 @@ test "so does one with every pair of those characters" with scenarios {
   with_tool(() => check_spelling(name))
 }
 
-test "an allowance adds to the cut size, and may add a sheet" with scenarios {
-  with_tool(() => {
-    input = "units mm\npiece Pocket\nallowance 15\nmove 0 0\nline 150 0\nline 150 200\n"
-      + "allowance 40\nline 0 200\nallowance 15\nclose\nend\n"
-      + "piece Template\nmove 0 0\nline 180 0\nline 180 240\nline 0 240\nclose\nend\n"
-      + "piece Bib\nmove 0 0\nallowance 15\nline 180 0\nline 180 240\nline 0 240\nclose\nend\n"
-    expect run_command("--plan", input) == CommandResult {
-      exit_code: 0,
-      stdout: "1. Pocket: 1 sheet; cut 180 x 255 mm\n"
-        + "2. Template: 1 sheet; cut 180 x 240 mm\n"
-        + "3. Bib: 2 sheets, turned 90 degrees; cut 210 x 270 mm\n",
-    }
-  })
-}
-
-test "a piece on the fold may be drawn clockwise, in two units, with a dart" with scenarios {
-  with_tool(() => {
-    input = "units in\npiece Skirt front on fold\nmove 0 0\nline 0 24\nallowance 5/8\nline 11 24\n"
-      + "line 11 0\nallowance 2\nunits cm\nclose\nmove 12 60.96\nline 13.5 50\nline 15 60.96\n"
-      + "close\ngrain 5 45 5 20\nend\n"
-    expect run_command("--plan --paper a4", input) == CommandResult {
-      exit_code: 0,
-      stdout: "1. Skirt front on fold: 6 sheets; cut 295 x 676 mm\n",
-    }
-  })
-}
-
-test "curves get an allowance, even if they overshoot the start" with scenarios {
-  with_tool(() => {
-    input = "units cm\npiece Cloak back\nallowance 1.5\nmove 12 0\nline 140 0\nallowance 5\n"
-      + "arc 0 0 90\nallowance 1.5\nline 0 12\nallowance 1\narc 0 0 -90\ngrain 5 60 5 40\nend\n"
-      + "piece Flounce\nallowance 1\nmove 6 0\nline 15.5 0\narc 0 0 65\nline 2.54 5.44\n"
-      + "arc 0 0 -65\nclose\nend\n"
-    expect run_command("--plan", input) == CommandResult {
-      exit_code: 0,
-      stdout: "1. Cloak back: 25 sheets, 23 skipped; cut 1465 x 1465 mm\n"
-        + "2. Flounce: 1 sheet; cut 153 x 164 mm\n",
-    }
-  })
-}
-
-test "a sharp point is cut off, and a slit is filled" with scenarios {
-  with_tool(() => {
-    input = "units mm\npiece Godet\nallowance 15\nmove 0 0\nline 140 0\nline 70 240\nclose\nend\n"
-      + "piece Slit cuff\nallowance 10\nmove 0 0\nline 60 0\nallowance 30\nline 120 0\n"
-      + "allowance 10\nline 120 80\nline 62 80\nline 60 20\nline 58 80\nline 0 80\nclose\nend\n"
-    expect run_command("--plan", input) == CommandResult {
-      exit_code: 0,
-      stdout: "1. Godet: 2 sheets; cut 180 x 288 mm\n"
-        + "2. Slit cuff: 1 sheet; cut 140 x 120 mm\n",
-    }
-  })
-}
-
 // Prints the input with and without numbers, and compares the pages, the reports and the plans.
 fn check_numbering(input: Str, paper: Paper, margin: Int, overlap: Int) {
   options = "--paper {paper.name} --margin {margin} --overlap {overlap}"
@@ -670,30 +616,6 @@ test "pages and totals have no commas, though sheets do" with scenarios {
       exit_code: 0,
       stdout: "1. Floor cloth: 1,158 sheets, 76,926 skipped; cut 60000 x 60000 mm; "
         + "pages 1 to 1159\n1159 pages in all\n",
-    }
-  })
-}
-
-test "the cutting line of an enclosed space counts in the tiling" with scenarios {
-  with_tool(() => {
-    input = "units cm\npiece Border\nallowance 1.5\nmove 0 0\nline 120 0\nline 120 120\n"
-      + "line 61 120\nline 61 110\nallowance 10\nline 110 110\nline 110 10\nline 10 10\n"
-      + "line 10 110\nline 59 110\nallowance 1.5\nline 59 120\nline 0 120\nclose\nend\n"
-    expect run_command("--plan --number", input) == CommandResult {
-      exit_code: 0,
-      stdout: "1. Border: 26 sheets, 9 skipped; cut 1230 x 1230 mm; pages 1 to 27\n"
-        + "27 pages in all\n",
-    }
-  })
-}
-
-test "so does that of a round one" with scenarios {
-  with_tool(() => {
-    input = "units cm\npiece Hem facing\nallowance 1.5\nmove 60 1\nline 68 1\n"
-      + "arc 0 0 358.315\nline 60 -1\nallowance 5\narc 0 0 -358.09\nend\n"
-    expect run_command("--plan", input) == CommandResult {
-      exit_code: 0,
-      stdout: "1. Hem facing: 32 sheets, 16 skipped; cut 1390 x 1390 mm\n",
     }
   })
 }

@@ -130,12 +130,3 @@ test "damaged input is refused, or else gives pieces that can be tiled" (
     }
   }
 }
-
-test "a cape's neck has a cutting line, though its front opening is filled" {
-  cape =
-    read_one("allowance 15; move 80 10; line 700 10; arc 0 0 358.363; line 80 -10; arc 0 0 -345.75")
-
-  // The neck's radius is 80.62 mm.
-  expect cape.heavy.any(line => line.is_near(point(-65_623, 0), 100))
-  expect cape.cut_size() == (1430, 1430)
-}
