@@ -1,12 +1,9 @@
 // These tests run the real main on a simulated machine.
-import vectors { vec2 }
 import server/scenarios { CommandResult, becomes_true, run_command, start_command }
-import ./cutting_table
-import ./inspection { Pattern }
-import ./ruling
-import ./samples { Measure, Scribble, Spot }
-import ./survey
-import ./viewer { Line, Place }
+import ./inspection
+import ./printout { Inset, on_table, strokes }
+import ./samples { Measure, Scribble }
+import ./viewer { Line }
 
 pub const cuff = "units mm\npiece Cuff\nmove 0 0\nline 100 0\nline 100 50\nline 0 50\nclose\nend\n"
 
@@ -159,187 +156,6 @@ test "output that can't be written exits with 3" with scenarios {
     process.close_output()
     expect process.wait_for_exit(1m) == 3
   })
-}
-
-test "a plan is each piece's report and cut size, with no PDF" with scenarios {
-  with_tool(() => {
-    sash = "piece Sash ⅝\nmove 0 0\nline 700 0\nline 700 90\nmove 5 -10\nline 5 0\nend\n"
-    expect run_command("--plan", input: cuff + sash) == CommandResult {
-      exit_code: 0,
-      stdout: "1. Cuff: 1 sheet; cut 100 x 50 mm\n"
-        + "2. Sash ⅝: 3 sheets, turned 90 degrees; cut 700 x 100 mm\n",
-    }
-  })
-}
-
-test "a cut size rounds halves up, and leaves out the grain arrow" with scenarios {
-  with_tool(() => {
-    tab = "units mm\npiece Tab\nmove -10.5 -9\nline 0 11.499\ngrain 0 0 90 90\nend\n"
-    expect run_command("--plan", input: tab).stdout == "1. Tab: 1 sheet; cut 11 x 20 mm\n"
-  })
-}
-
-test "a piece's plan comes out before the next piece has been sent" with scenarios {
-  with_tool(() => {
-    process = start_command("--plan")
-    process.type_text(cuff)
-    expect becomes_true(1s, () => process.stdout() == "1. Cuff: 1 sheet; cut 100 x 50 mm\n")
-    process.close_input()
-    expect process.wait_for_exit(1s) == 0
-  })
-}
-
-test "a plan has the usual mistakes and exit codes" with scenarios {
-  with_tool(() => {
-    expect run_command("--plan", input: "{cuff}oops\n") == CommandResult {
-      exit_code: 1,
-      stdout: "1. Cuff: 1 sheet; cut 100 x 50 mm\n",
-      stderr: "tile: line 9: unknown command `oops`\n",
-    }
-
-    expect run_command("--plan")
-      == CommandResult { exit_code: 1, stderr: "tile: the input has no pieces\n" }
-    expect run_command("--plan x").exit_code == 2
-
-    process = start_command("--plan cuff.txt")
-    process.close_output()
-    expect process.wait_for_exit(1m) == 3
-  })
-}
-
-test "the PDF asks to be printed at full size, on one side" with scenarios {
-  with_tool(() => {
-    expect viewer.catalog(run_command("cuff.txt").stdout)
-      .contains("/ViewerPreferences << /PrintScaling /None /Duplex /Simplex >>")
-  })
-}
-
-// A printer would scale a page of any other size to fit.
-test "the pages are the size of the real paper" with scenarios {
-  with_tool(() => {
-    for (options, size) in [
-      ("", vec2(8.5, 11.0) * 25.4),
-      ("--paper legal", vec2(8.5, 14.0) * 25.4),
-      ("--paper tabloid", vec2(11.0, 17.0) * 25.4),
-      ("--paper a4", vec2(210.0, 297.0)),
-      ("--paper a3", vec2(297.0, 420.0)),
-    ] {
-      for page in viewer.pages(run_command(options, input: cuff).stdout) {
-        expect (page.size - size).length() < 0.001
-      }
-    }
-  })
-}
-
-fn strokes(lines: [Line]) -> Text {
-  lines.map(line => "move {line.from.x} {line.from.y}\nline {line.to.x} {line.to.y}\n").join("")
-}
-
-fn check_printout(outline: [Line], tail: Place, paper: Paper, margin: Int, overlap: Int) {
-  check_drawing(strokes(outline), Pattern { cutting: outline }, tail, paper, margin, overlap)
-}
-
-// Prints a piece, tapes it together, and looks it over.
-fn check_drawing(
-  drawing: Str,
-  expected: Pattern,
-  tail: Place,
-  paper: Paper,
-  margin: Int,
-  overlap: Int,
-) {
-  grain = Line { from: tail, to: tail + vec2(180.0, 240.0) }
-  input = "units mm\npiece Sample\ngrain {tail.x} {tail.y} {grain.to.x} {grain.to.y}\n{drawing}"
-  options = "--paper {paper.name} --margin {margin} --overlap {overlap}"
-  printed = run_command(options, input: "{input}end\n")
-  expect printed.exit_code == 0
-
-  pages = viewer.pages(printed.stdout)
-  taped = cutting_table.tape_together(pages[1..])
-  degrees = printed.stderr.cut_text("turned ").1?.cut(' ').0.to_float() else 0.0
-  expect printed.stderr.starts_with("1. Sample: {taped.size} sheet")
-  inspection.check_against_draft(taped, expected, grain, degrees)
-  inspection.check_marks(taped)
-  inspection.check_map(pages[0], taped)
-  for page in pages { inspection.check_margins(page, F64(margin)) }
-  for sheet in taped {
-    inspection.check_ruler(sheet.page)
-    inspection.check_guides(sheet, taped, F64(overlap))
-  }
-}
-
-// The tests that print put a generated spot on a table that's about 1.3 m square.
-fn on_table(spot: Spot) -> Place { survey.place(spot.point(5250)) }
-
-type Inset = Int where 0 <= it <= 30
-
-test "the taped sheets show the piece as it was drafted" (
-  scribble: Scribble,
-  tail: Spot,
-  paper: Paper,
-  margin: Inset,
-  overlap: Inset,
-) with scenarios {
-  // A line of no length draws nothing, so the notch makes sure that there's an outline.
-  notch = Line { from: vec2(1.0, 2.0), to: vec2(9.0, 3.0) }
-  lines =
-    scribble.filter(((a, b)) => a != b).map(((a, b)) => Line { from: on_table(a), to: on_table(b) })
-  with_tool(() => check_printout(lines + [notch], on_table(tail), paper, margin, overlap + 1))
-}
-
-test "so do those of a cloak with a hollow middle" with scenarios {
-  corners = [vec2(0.0, 0.0), vec2(2900.0, 400.0), vec2(2100.0, 2300.0), vec2(300.0, 1900.0)]
-  outline = List.filled_by(4, i => Line { from: corners[i], to: corners[(i + 1) % 4] })
-  with_tool(() => check_printout(outline, vec2(1200.0, 1000.0), :letter, 6, 10))
-}
-
-test "so do those with the least room that the options allow" with scenarios {
-  (margin, overlap) = each((6, 63), (35, 10), (56, 1), (56, 30))
-  outline = [Line { from: vec2(0.0, 0.0), to: vec2(450.0, 20.0) }]
-  with_tool(() => check_printout(outline, vec2(0.0, 10.0), :a4, margin, overlap))
-}
-
-fn box(left: Int, bottom: Int, right: Int, top: Int) -> List<Line> {
-  corners = [(left, bottom), (right, bottom), (right, top), (left, top)]
-  ruling.outline(corners.map(((x, y)) => vec2(F64(x), F64(y))))
-}
-
-test "so do those of a panel with allowances and markings, each kind of line in its own stroke" (
-  size: (u8, u8),
-  widths: [u8; 4],
-  scribble: Scribble,
-  paper: Paper,
-) with scenarios {
-  (wide, tall) = (4 * Int(size.0) + 2, 4 * Int(size.1) + 2)
-  (below, right, above, left) = (Int(widths[0]) + 1, Int(widths[1]), Int(widths[2]), Int(widths[3]))
-  markings =
-    scribble.filter(((a, b)) => a != b).map(((a, b)) => Line { from: on_table(a), to: on_table(b) })
-  drawing = "move 0 0\nallowance {below}\nline {wide} 0\nallowance {right}\nline {wide} {tall}\n"
-    + "allowance {above}\nline 0 {tall}\nallowance {left}\nclose\n{strokes(markings)}"
-  expected = Pattern {
-    cutting: box(-left, -below, wide + right, tall + above),
-    stitching: box(0, 0, wide, tall),
-    markings,
-  }
-
-  with_tool(() => check_drawing(drawing, expected, vec2(1.0, 1.0), paper, 6, 10))
-}
-
-test "so do those of a border, which has a cutting line inside it too" with scenarios {
-  drawing = "allowance 15\nmove 0 0\nline 900 0\nline 900 900\nline 460 900\nline 460 800\n"
-    + "line 800 800\nline 800 100\nline 100 100\nline 100 800\nline 440 800\nline 440 900\n"
-    + "line 0 900\nclose\n"
-  corners = drawing.lines().filter_map(line => {
-    [_, x, y] = line.words().list() else return none
-    vec2(try x.to_float(), try y.to_float())
-  })
-
-  expected = Pattern {
-    cutting: box(-15, -15, 915, 915) + box(115, 115, 785, 785),
-    stitching: ruling.outline(corners),
-  }
-
-  with_tool(() => check_drawing(drawing, expected, vec2(1.0, 1.0), :letter, 6, 10))
 }
 
 type UnitsPlace = nowhere | above | inside | midway | below
@@ -641,21 +457,5 @@ test "an overlap of over a third of the sheet is refused, with the reason" with 
   with_tool(() => {
     refused = run_command("--paper a4 --overlap 64", input: waistband)
     expect refused.exit_code == 2 and refused.stdout == "" and refused.stderr.contains("too little")
-  })
-}
-
-test "a cut size is measured before any turn, and includes an overhang at a fold" with scenarios {
-  with_tool(() => {
-    scenarios.write_file(
-      "front.txt",
-      "units mm\npiece Bias strip\nmove 0 0\nline 700 700\nline 650 750\nline -50 50\nclose\nend\n"
-        + "piece V-neck front\nmove 0 300\nline 0 0\nallowance 15\nline 230 0\nline 230 400\n"
-        + "line 80 440.4\nclose\nend\n",
-    )
-    expect run_command("--plan --paper tabloid front.txt") == CommandResult {
-      exit_code: 0,
-      stdout: "1. Bias strip: 3 sheets, turned 45 degrees; cut 750 x 750 mm\n"
-        + "2. V-neck front: 2 sheets; cut 258 x 473 mm\n",
-    }
   })
 }
