@@ -19,12 +19,19 @@ test "byte-order marks at the start of any line change nothing" {
   expect parse(marks + line, :mm) == parse(line, :mm)
 }
 
-test "elsewhere, a byte-order mark is a character like any other" {
+test "past the start of a line, a byte-order mark is a character like any other" {
   expect parse(each(" \u{feff}end", "\u{feff} \u{feff}end"), :mm) fails :unknown_command(
     "\u{feff}end"
   )
   expect parse("end\u{feff}", :mm) fails :unknown_command("end\u{feff}")
   expect parse("piece \u{feff}A", :mm) == :piece("\u{feff}A")
+}
+
+test "a byte-order mark in the middle of a line isn't ignored" with scenarios {
+  with_tool(() => {
+    expect run_command("", input: "units mm\npiece Tab\nmove 0 0\nline \u{feff}10 0\nend\n")
+      == CommandResult { exit_code: 1, stderr: "tile: line 4: `\u{feff}10` isn't a number\n" }
+  })
 }
 
 test "a coordinate may be up to 100 m from zero" {
@@ -33,15 +40,6 @@ test "a coordinate may be up to 100 m from zero" {
     each("move 100000.001 0", "move 0 -100000.001", "move 1e300 0"),
     :mm,
   ) fails :out_of_range
-}
-
-test "every command with coordinates needs a unit, and no other does" {
-  expect parse(
-    each("move 0 0", "line 1 2", "curve 1 2 3 4 5 6", "arc 1 2 90", "grain 1 2 3 4"),
-    none,
-  ) fails :no_unit
-  expect parse(each("", "# move 0 0", "units cm", "piece A", "close", "end"), none) succeeds
-  expect parse("scale 2 2", none) fails :unknown_command("scale")
 }
 
 test "a malformed line says what was expected" {

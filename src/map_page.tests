@@ -17,7 +17,7 @@ test "the map names the printed sheets, says which are blank, and leaves out the
   expect labels[7..] == ["A2", "B1", "B2", "blank"]
 }
 
-test "a large piece is reduced further" {
+test "the map of a large piece is reduced further than 1:5" {
   large = Tiling.new(rectangle(3000, 1000), a4_window, Placement {})
   expect texts(draw(large, "", :a4))[1].contains("1:17.")
 }

@@ -69,7 +69,7 @@ test "a document is refused as soon as an object would start past the index's te
   expect document.add_page([]) fails TooLong {}
 }
 
-test "so is one whose stamp would" {
+test "a document is refused as soon as a stamp would start past the index's ten digits" {
   var document = Document.new(:a4, has_stamps: true)
   _ = document.add_page([])
   document.written = 10_000_000_000

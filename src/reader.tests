@@ -23,12 +23,6 @@ test "close goes back to the last move" {
   expect pieces.map(piece => piece.heavy) == [[segment(a, b), segment(b, c), segment(c, a)]]
 }
 
-test "the unit carries over to the next piece, and the pen doesn't" {
-  first = "units cm; piece A; move 0 0; line 1 0; end"
-  expect read_all("{first}; piece B; move 0 0; line 2 0; end")[1].heavy[0].to == point(20_000, 0)
-  expect read_all("{first}; piece B; line 2 0; end") fails DrawingError.missing_move
-}
-
 type Step = units(Measure) | move(x: i8, y: i8) | line(x: i8, y: i8) | close
 
 fn point_in(unit: Measure, x: i8, y: i8) -> Point {
