@@ -46,10 +46,10 @@
   drawn to, slivers included, and slivers in a row make one corner.
 - **Which crossings are excused.** A corner's sides may cross for as far as they run within 1 mm of
   each other, or within the corner's width if slivers in a row make that more. At a sliver, any of
-  their lines may. At a corner sharper than 45 degrees, a curve or an arc may cross or touch the other
-  side at less than that angle, but two `line`s may not. If the sides never part by that much, or if
-  they're crossed around more area than the rest of the piece has, the limit is halved until neither is
-  so. Sides that never part by 0.003 mm aren't excused.
+  their lines may, unless one `line` doubles back along another. At a corner sharper than 45 degrees, a
+  curve or an arc may cross or touch the other side at less than that angle, but two `line`s may not.
+  If the sides never part by that distance, or if they're crossed around more area than the rest of the
+  piece has, it's halved until neither is so. Sides that never part by 0.003 mm aren't excused.
 - **Which gaps are filled.** At a sliver, the space between the end of a band and the stitching line is
   a slit if it's nowhere over 2 mm wider than the sliver is long. A wider one is a notch, which is only
   filled beside those edges at its foot that are no further from the band than the sliver is long.

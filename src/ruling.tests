@@ -1,6 +1,6 @@
 // Rules an allowance as the shop would by hand: a slow model of the rules for bands and corners
-// under "Seam and hem allowances" in README.md. It uses none of the program's code. Lengths are
-// millimeters.
+// under "How the cutting line is drawn" in README.md. It uses none of the program's code. Lengths
+// are millimeters.
 import vectors { vec2 }
 import ./survey { holds, places_on }
 import ./viewer { Line, Place }
